@@ -1,0 +1,18 @@
+# Notes
+
+## Open questions
+- **How small is a "small map"?** SPEC.md gives no number, and a mask needs a width. A map may have
+  64 villages and 256 links, which is twice the links that 64 villages need. A larger one is refused.
+- **Do two links between the same villages count as two?** They do here, as a second cable would.
+  So two villages joined twice are safe, and a line that's typed twice by mistake isn't noticed.
+
+## Rules that must always hold
+1. A secured link is never cut, and a cut link never returns.
+2. The securer wins only when secured links join every village, and the cutter only when the links
+   that are left can't. The game stops at that moment.
+3. With the cutter moving first, every verdict comes with evidence that I can check by hand: two
+   spanning trees that share no link, or groups of villages with too few links between them.
+4. The computer never loses a won game, on either side, and nor do I if I follow its hints.
+5. The new links that it suggests really change the winner, and no fewer would.
+6. The map that's played is the one I entered. A line or a move that can't be understood is refused
+   with the reason, and changes nothing.
