@@ -1,0 +1,128 @@
+// Sets of villages and of links, with one bit for each.
+import arrays
+
+pub const max_villages = 64
+pub const max_links = 256
+const word_count = max_links / 64
+
+pub type Village = Int where 0 <= it < max_villages
+pub type Link = Int where 0 <= it < max_links
+
+pub type Villages { bits: u64 }
+pub type Links { words: [u64; word_count] }
+
+pub inline fn Villages.empty() -> Villages {
+  claim every village: Village { not result.has(village) }
+
+  Villages { bits: 0 }
+}
+
+pub inline fn Villages.has(self, village: Village) -> Bool { is_set(@bits, village) }
+
+pub inline fn Villages.add(edit self, village: Village) {
+  claim every other: Village { @has(other) == (other == village or (old self).has(other)) }
+
+  @bits |= u64(1) << village
+}
+
+pub inline fn Villages.union(self, other: Villages) -> Villages {
+  claim every village: Village { result.has(village) == (@has(village) or other.has(village)) }
+
+  Villages { bits: @bits | other.bits }
+}
+
+pub inline fn Villages.size(self) -> Int { @bits.count_ones() }
+
+// Gives the villages in rising order.
+pub Villages is Iterator {
+  fn next(edit self) -> Village? {
+    if @bits == 0 { return none }
+    village = @bits.trailing_zeros()
+    @bits &= @bits - 1  // This clears the lowest bit that's set.
+    village
+  }
+}
+
+pub inline fn Links.empty() -> Links {
+  claim every link: Link { not result.has(link) }
+
+  Links { words: [0; word_count] }
+}
+
+pub inline fn Links.only(link: Link) -> Links {
+  claim every other: Link { result.has(other) == (other == link) }
+
+  var links = Links.empty()
+  links.words[link / 64] = u64(1) << (link % 64)
+  links
+}
+
+pub inline fn Links.has(self, link: Link) -> Bool { is_set(@words[link / 64], link % 64) }
+
+pub inline fn Links.add(edit self, link: Link) {
+  claim every other: Link { @has(other) == (other == link or (old self).has(other)) }
+
+  @words[link / 64] |= u64(1) << (link % 64)
+}
+
+pub inline fn Links.union(self, other: Links) -> Links {
+  claim every link: Link { result.has(link) == (@has(link) or other.has(link)) }
+
+  @combine(other, (a, b) => a | b)
+}
+
+pub inline fn Links.intersection(self, other: Links) -> Links {
+  claim every link: Link { result.has(link) == (@has(link) and other.has(link)) }
+
+  @combine(other, (a, b) => a & b)
+}
+
+pub inline fn Links.without(self, other: Links) -> Links {
+  claim every link: Link { result.has(link) == (@has(link) and not other.has(link)) }
+
+  @combine(other, (a, b) => a & ~b)
+}
+
+// Returns the links that are in just one of the two sets.
+pub inline fn Links.xor(self, other: Links) -> Links {
+  claim every link: Link { result.has(link) == (@has(link) != other.has(link)) }
+
+  @combine(other, (a, b) => a ^ b)
+}
+
+pub inline fn Links.size(self) -> Int { @words.sum(word => word.count_ones()) }
+
+pub inline fn Links.lowest(self) -> Link? {
+  claim if result is some(link) {
+    @has(link)
+  } else {
+    every link: Link { not @has(link) }
+  }
+
+  for index, word in @words {
+    if word != 0 { return 64 * index + word.trailing_zeros() }
+  }
+
+  none
+}
+
+pub inline fn Links.is_empty(self) -> Bool { @lowest() is none }
+
+// Gives the links in rising order.
+pub Links is Iterator {
+  fn next(edit self) -> Link? {
+    link = try @lowest()
+    @words[link / 64] &= @words[link / 64] - 1
+    link
+  }
+}
+
+inline fn Links.combine(self, other: Links, operation: fn(u64, u64) -> u64) -> Links {
+  Links { words: arrays.filled_by(i => operation(@words[i], other.words[i])) }
+}
+
+inline fn is_set(word: u64, bit: Int) -> Bool {
+  require 0 <= bit < 64
+
+  (word >> bit) & 1 == 1
+}
