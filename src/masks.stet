@@ -19,6 +19,13 @@ pub inline fn Villages.empty() -> Villages {
 
 pub inline fn Villages.has(self, village: Village) -> Bool { is_set(@bits, village) }
 
+pub inline fn Villages.has_all_below(self, count: Int) -> Bool {
+  require 0 <= count <= max_villages
+  claim result == every village in 0..count { @has(village) }
+
+  (~@bits).trailing_zeros() >= count
+}
+
 pub inline fn Villages.add(edit self, village: Village) {
   claim every other: Village { @has(other) == (other == village or (old self).has(other)) }
 
@@ -55,6 +62,13 @@ pub inline fn Links.only(link: Link) -> Links {
   var links = Links.empty()
   links.words[link / 64] = u64(1) << (link % 64)
   links
+}
+
+pub inline fn Links.below(count: Int) -> Links {
+  require 0 <= count <= max_links
+  claim every link: Link { result.has(link) == (link < count) }
+
+  Links { words: arrays.filled_by(i => low_bits(count - 64 * i)) }
 }
 
 pub inline fn Links.has(self, link: Link) -> Bool { is_set(@words[link / 64], link % 64) }
@@ -125,4 +139,9 @@ inline fn is_set(word: u64, bit: Int) -> Bool {
   require 0 <= bit < 64
 
   (word >> bit) & 1 == 1
+}
+
+// Returns a word in which the bits below `count` are set.
+inline fn low_bits(count: Int) -> u64 {
+  if count <= 0 { 0 } else if count >= 64 { u64.max_value() } else { (u64(1) << count) - 1 }
 }

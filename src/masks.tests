@@ -31,3 +31,8 @@ test "a mask of villages agrees with a list" (members: List<Village>) {
   expect (copy villages).list() == Set.of(members).keys().sorted()
   expect villages.size() == Set.of(members).size
 }
+
+test "the first links can be had as a mask" {
+  count = each(0, 1, 63, 64, 65, 255, 256)
+  expect Links.below(count).list() == links_where(link => link < count)
+}

@@ -1,0 +1,133 @@
+// Which villages each link joins, and the connectivity tests on masks that all else is built on.
+import ./masks { Link, Links, Village, Villages, max_links, max_villages }
+
+pub data Ends { from: Village, to: Village } where from != to
+
+// Villages and links are numbered from 0, in the order they were added.
+pub type Network {
+  pub readonly village_count: Int,
+  pub readonly ends: List<Ends>,
+  touching: [Links; max_villages],
+} where 1 <= village_count <= max_villages, ends.size <= max_links
+  claim every pair in @ends { pair.from < @village_count and pair.to < @village_count }
+  claim every village: Village {
+    every link: Link {
+      @touching[village].has(link)
+        == (link < @ends.size and (@ends[link].from == village or @ends[link].to == village))
+    }
+  }
+
+pub fn Network.new(village_count: Int) -> Network {
+  require 1 <= village_count <= max_villages
+
+  Network { village_count, ends: [], touching: [Links.empty(); max_villages] }
+}
+
+pub fn Network.add_link(edit self, pair: Ends) {
+  require @ends.size < max_links, pair.from < @village_count, pair.to < @village_count
+  claim @ends == old @ends + [pair] and @village_count == old @village_count
+
+  @touching[pair.from].add(@ends.size)
+  @touching[pair.to].add(@ends.size)
+  @ends.push(pair)
+}
+
+pub fn Network.all_links(self) -> Links {
+  claim every link: Link { result.has(link) == (link < @ends.size) }
+
+  Links.below(@ends.size)
+}
+
+// The link has one end among these villages, and the other end outside them.
+pub spec fn Network.leaves(self, link: Link, side: Villages) -> Bool {
+  link < @ends.size and side.has(@ends[link].from) != side.has(@ends[link].to)
+}
+
+// None of the links leads out of these villages.
+pub spec fn Network.is_cut_off(self, side: Villages, links: Links) -> Bool {
+  every link: Link { not (links.has(link) and @leaves(link, side)) }
+}
+
+// What it means for links to join every village: the only set of villages that has the first one,
+// and that none of the links leads out of, is the whole map.
+pub spec fn Network.is_joined_by(self, links: Links) -> Bool {
+  every side: Villages {
+    if side.has(0) and @is_cut_off(side, links) {
+      every village in 0..@village_count { side.has(village) }
+    }
+  }
+}
+
+pub fn Network.joins_all(self, links: Links) -> Bool {
+  claim result == @is_joined_by(links)
+
+  @reach(0, links).has_all_below(@village_count)
+}
+
+// Returns the villages that can be reached from `start` along the usable links.
+//
+// The frontier is the usable links that leave what has been reached. When a village is added, its
+// links that were in the frontier now lie inside, and its others now leave, so one XOR updates it.
+// That makes one pass for each village, however many links there are.
+pub fn Network.reach(self, start: Village, usable: Links) -> Villages {
+  claim result.has(start) and @is_cut_off(result, usable)
+  claim every side: Villages {
+    if side.has(start) and @is_cut_off(side, usable) {
+      every village: Village {
+        if result.has(village) { side.has(village) }
+      }
+    }
+  }
+
+  var reached = Villages.empty(), frontier = @touching[start].intersection(usable)
+  reached.add(start)
+  while frontier.lowest() is some(next) {
+    invariant reached.has(start)
+    invariant every link: Link {
+      frontier.has(link) == (usable.has(link) and @leaves(link, reached))
+    }
+
+    invariant every side: Villages {
+      if side.has(start) and @is_cut_off(side, usable) {
+        every village: Village {
+          if reached.has(village) { side.has(village) }
+        }
+      }
+    }
+
+    pair = @ends[next]
+    newcomer = if reached.has(pair.from) { pair.to } else { pair.from }
+    reached.add(newcomer)
+    frontier = frontier.xor(@touching[newcomer].intersection(usable))
+  }
+
+  reached
+}
+
+// Returns the pieces that the map falls into with only the usable links, in the order of their
+// first villages.
+pub fn Network.pieces(self, usable: Links) -> List<Villages> {
+  var pieces = List<Villages>(), placed = Villages.empty()
+  for village in 0..@village_count {
+    if placed.has(village) { continue }
+    piece = @reach(village, usable)
+    placed = placed.union(piece)
+    pieces.push(piece)
+  }
+
+  pieces
+}
+
+// Returns the links that have just one end in the group. One with both ends there cancels out.
+pub fn Network.links_leaving(self, group: Villages) -> Links {
+  var leaving = Links.empty()
+  for village in group { leaving = leaving.xor(@touching[village]) }
+  leaving
+}
+
+// Returns the links whose ends are in different groups.
+pub fn Network.links_between(self, groups: [Villages]) -> Links {
+  var between = Links.empty()
+  for group in groups { between = between.union(@links_leaving(group)) }
+  between
+}
