@@ -1,0 +1,95 @@
+// The rules of the game.
+import ./masks { Link, Links }
+import ./network { Network }
+
+pub table Side | verb: Str | past: Str {
+  cutter       | "cut"     | "cut"
+  securer      | "secure"  | "secured"
+}
+
+pub fn Side.other(self) -> Side {
+  if self == :cutter { :securer } else { :cutter }
+}
+
+pub type IllegalMove = game_over | no_such_link | already_secured | already_cut
+
+pub type Game {
+  pub readonly network: Frozen<Network>,
+  pub readonly secured: Links,
+  pub readonly cut: Links,
+  pub readonly turn: Side,
+}
+  // A secured link is never cut, and a cut link never returns.
+  claim every link: Link { not (@secured.has(link) and @cut.has(link)) }
+  claim every link: Link {
+    if @secured.has(link) { link < @network.ends.size }
+  }
+  claim every method {
+    identical(@network, old @network) and every link: Link {
+      (if (old @secured).has(link) { @secured.has(link) })
+        and (if (old @cut).has(link) { @cut.has(link) })
+    }
+  }
+
+pub fn Game.new(take network: Network, first: Side) -> Game {
+  claim every link: Link { not result.secured.has(link) and not result.cut.has(link) }
+  claim result.turn == first
+
+  Game { network: Frozen.of(network), secured: Links.empty(), cut: Links.empty(), turn: first }
+}
+
+// Returns the links that haven't been cut, whether or not they're secured.
+pub fn Game.standing(self) -> Links {
+  claim every link: Link {
+    result.has(link) == (link < @network.ends.size and not @cut.has(link))
+  }
+
+  @network.all_links().without(@cut)
+}
+
+// Returns the links that can still be played.
+pub fn Game.open(self) -> Links {
+  claim every link: Link {
+    result.has(link)
+      == (link < @network.ends.size and not @cut.has(link) and not @secured.has(link))
+  }
+
+  @standing().without(@secured)
+}
+
+// Returns none while the game goes on.
+pub fn Game.winner(self) -> Side? {
+  claim (result == :securer) == @network.is_joined_by(@secured)
+  claim (result == :cutter) == not @network.is_joined_by(@standing())
+
+  if @network.joins_all(@secured) { return :securer }
+  if @network.joins_all(@standing()) { none } else { :cutter }
+}
+
+// Cuts or secures the link, according to whose turn it is.
+pub fn Game.play(edit self, link: Link) {
+  // Every open link can be played until the game is won, and nothing else can.
+  claim succeeds == ((old self).winner() is none and (old self).open().has(link))
+  claim if fails { identical(self, old self) }
+
+  // A move changes just that link, and passes the turn.
+  claim if succeeds {
+    @turn != old @turn and every other: Link {
+      @cut.has(other) == ((old @cut).has(other) or (other == link and old @turn == :cutter))
+        and @secured.has(other)
+          == ((old @secured).has(other) or (other == link and old @turn == :securer))
+    }
+  }
+
+  if @winner() is not none { fail IllegalMove.game_over }
+  if link >= @network.ends.size { fail IllegalMove.no_such_link }
+  if @secured.has(link) { fail IllegalMove.already_secured }
+  if @cut.has(link) { fail IllegalMove.already_cut }
+
+  match @turn {
+    :cutter => @cut.add(link)
+    :securer => @secured.add(link)
+  }
+
+  @turn = @turn.other()
+}
