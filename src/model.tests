@@ -47,3 +47,41 @@ pub fn labels(villages: Int, pairs: [Pair]) -> List<Int> {
 pub fn is_connected(villages: Int, pairs: [Pair]) -> Bool {
   labels(villages, pairs).all(label => label == 0)
 }
+
+// Tries every way to group the villages, and returns the most by which the links between groups
+// fall short of two for each group but one. By the theorem of Tutte and Nash-Williams, that's how
+// many links two spanning trees lack.
+pub fn Plan.shortfall(self) -> Int { worst_grouping(self, []) }
+
+fn worst_grouping(plan: Plan, group_of: List<Int>) -> Int {
+  group_count = (group_of.max() else -1) + 1
+  if group_of.size == plan.villages {
+    return 2 * (group_count - 1) - plan.pairs.count(((from, to)) => group_of[from] != group_of[to])
+  }
+
+  var worst = 0
+  for group in 0..=group_count { worst = max(worst, worst_grouping(plan, group_of + [group])) }
+  worst
+}
+
+pub fn has_cycle(villages: Int, pairs: [Pair]) -> Bool {
+  Set.of(labels(villages, pairs)).size > villages - pairs.size
+}
+
+// Makes a map of 64 villages from two spanning trees and spares, in a random order.
+pub fn largest_plan(seed: u64, spares: Int = 130) -> Plan {
+  var rng = random.new(seed), pairs = List<Pair>()
+  for _ in 0..2 {
+    var order = List.filled_by(64, village => village)
+    rng.shuffle(edit order)
+    for i in 1..64 { pairs.push((order[rng.below(i)], order[i])) }
+  }
+
+  for _ in 0..spares {
+    from = rng.below(64)
+    pairs.push((from, (from + 1 + rng.below(63)) % 64))
+  }
+
+  rng.shuffle(edit pairs)
+  Plan { villages: 64, pairs }
+}
