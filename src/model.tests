@@ -85,3 +85,52 @@ pub fn largest_plan(seed: u64, spares: Int = 130) -> Plan {
   rng.shuffle(edit pairs)
   Plan { villages: 64, pairs }
 }
+
+// Decides the game by trying every line of play. A position is two words, whose bits are the links
+// that are secured and those that are cut.
+pub type Solver { plan: Plan, known: Map<(u64, u64, Bool), Bool> }
+
+pub fn Solver.new(plan: Plan) -> Solver { Solver { plan, known: Map() } }
+
+pub fn Solver.securer_wins(edit self, secured: u64, cut: u64, securer_moves: Bool) -> Bool {
+  if @known.get((secured, cut, securer_moves)) is some(wins) { return wins }
+  wins = @search(secured, cut, securer_moves)
+  @known[(secured, cut, securer_moves)] = wins
+  wins
+}
+
+fn Solver.search(edit self, secured: u64, cut: u64, securer_moves: Bool) -> Bool {
+  if @joins_all(secured) { return true }
+  if not @joins_all(~cut) { return false }
+  for link in 0..@plan.pairs.size {
+    bit = u64(1) << link
+    if (secured | cut) & bit != 0 { continue }
+    if securer_moves and @securer_wins(secured | bit, cut, false) { return true }
+    if not securer_moves and not @securer_wins(secured, cut | bit, true) { return false }
+  }
+
+  not securer_moves
+}
+
+fn Solver.joins_all(self, links: u64) -> Bool {
+  var pairs = List<Pair>()
+  for link, pair in @plan.pairs {
+    if (links >> link) & 1 == 1 { pairs.push(pair) }
+  }
+
+  is_connected(@plan.villages, pairs)
+}
+
+// Makes each map of this many villages that has at most `most_parallel` links between any two.
+pub fn every_plan(villages: Int, most_parallel: Int) -> List<Plan> {
+  var plans: List<Plan> = [Plan { villages, pairs: [] }]
+  for to in 1..villages {
+    for from in 0..to {
+      plans = plans.flat_map(plan => List.filled_by(most_parallel + 1, copies => {
+        Plan { villages, pairs: plan.pairs + List.filled(copies, (from, to)) }
+      }))
+    }
+  }
+
+  plans
+}

@@ -1,0 +1,77 @@
+import ./masks
+import ./model { Plan, Solver }
+
+fn word_of(links: Links) -> u64 { links.map(link => u64(1) << link).sum() }
+
+fn expect_right_favorite(verdict: Verdict, edit solver: Solver) {
+  game = verdict.game
+  expect (verdict.favorite() == :securer)
+    == solver.securer_wins(word_of(game.secured), word_of(game.cut), game.turn == :securer)
+}
+
+test "on every small map, the favorite is who wins when every line is tried" {
+  set_time_limit(120s)
+  for plan in model.every_plan(3, 3) + model.every_plan(4, 2) + model.every_plan(5, 1) {
+    var solver = Solver.new(plan)
+    for first in Side.all {
+      expect_right_favorite(Verdict.of(Game.new(plan.network(), first)), edit solver)
+    }
+  }
+}
+
+test "the favorite is right all through a random game" (seed: u64, first: Side, picks: [u8; 9]) {
+  plan = model.random_plan(seed, 5, 9)
+  var solver = Solver.new(plan), verdict = Verdict.of(Game.new(plan.network(), first))
+  for pick in picks {
+    if verdict.game.winner() is not none { break }
+    open = verdict.game.open().list()
+    verdict = verdict.after(open[pick % open.size])
+    expect_right_favorite(verdict, edit solver)
+  }
+}
+
+// A square with both diagonals, and a second link between villages 0 and 1.
+fn square(first: Side) -> Game {
+  pairs: List<model.Pair> = [(0, 1), (1, 2), (2, 3), (3, 0), (0, 2), (1, 3), (0, 1)]
+  Game.new(Plan { villages: 4, pairs }.network(), first)
+}
+
+fn links_of(members: [Link]) -> Links {
+  var links = Links.empty()
+  for link in members { links.add(link) }
+  links
+}
+
+fn groups_of(members: [List<masks.Village>]) -> List<Villages> {
+  members.map(villages => {
+    var group = Villages.empty()
+    for village in villages { group.add(village) }
+    group
+  })
+}
+
+test "the check refuses trees that share a link, miss a village, have a cycle or use a cut link" {
+  var game = square(:cutter)
+  good = links_of([0, 1, 2])
+  expect are_two_trees(game, [good, links_of([3, 4, 5])])
+  expect not are_two_trees(game, [good, links_of([0, 4, 5])])
+  expect not are_two_trees(game, [good, links_of([3, 5, 6])])
+  expect not are_two_trees(game, [good, links_of([3, 4, 5, 6])])
+  game.play(4)
+  expect not are_two_trees(game, [good, links_of([3, 4, 5])])
+}
+
+test "the check refuses groups that miscount, overlap, leave a village out or are empty" {
+  game = Game.new(Plan { villages: 3, pairs: [(0, 1), (0, 1), (1, 2)] }.network(), :cutter)
+  expect is_bottleneck(game, groups_of([[0, 1], [2]]), 1)
+  expect not is_bottleneck(game, groups_of([[0, 1], [2]]), 2)
+  expect not is_bottleneck(game, groups_of([[0, 1], [1, 2]]), 2)
+  expect not is_bottleneck(game, groups_of([[0, 1]]), -1)
+  expect not is_bottleneck(game, groups_of([[0, 1], [2], []]), 3)
+}
+
+test "the check refuses groups that a secured link joins" {
+  var game = Game.new(Plan { villages: 3, pairs: [(0, 1), (0, 1), (1, 2)] }.network(), :securer)
+  game.play(2)
+  expect not is_bottleneck(game, groups_of([[0, 1], [2]]), each(1, 2))
+}
