@@ -26,8 +26,12 @@ pub inline fn Villages.has_all_below(self, count: Int) -> Bool {
   (~@bits).trailing_zeros() >= count
 }
 
+// This gets smaller with each new village, which shows that a search ends.
+pub spec fn Villages.absent_bits(self) -> Int { u64.max_value() - @bits }
+
 pub inline fn Villages.add(edit self, village: Village) {
   claim every other: Village { @has(other) == (other == village or (old self).has(other)) }
+  claim (old self).has(village) or @absent_bits() < (old self).absent_bits()
 
   @bits |= u64(1) << village
 }

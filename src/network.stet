@@ -70,6 +70,7 @@ pub fn Network.joins_all(self, links: Links) -> Bool {
 // links that were in the frontier now lie inside, and its others now leave, so one XOR updates it.
 // That makes one pass for each village, however many links there are.
 pub fn Network.reach(self, start: Village, usable: Links) -> Villages {
+  claim terminates
   claim result.has(start) and @is_cut_off(result, usable)
   claim every side: Villages {
     if side.has(start) and @is_cut_off(side, usable) {
@@ -82,6 +83,7 @@ pub fn Network.reach(self, start: Village, usable: Links) -> Villages {
   var reached = Villages.empty(), frontier = @touching[start].intersection(usable)
   reached.add(start)
   while frontier.lowest() is some(next) {
+    decreases reached.absent_bits()
     invariant reached.has(start)
     invariant every link: Link {
       frontier.has(link) == (usable.has(link) and @leaves(link, reached))

@@ -1,0 +1,66 @@
+import random
+import ./game { Game }
+import ./model { Plan, Solver }
+
+// Plays the computer against every possible reply, and expects it to win each game. Who has won is
+// decided by the plain version.
+fn expect_always_wins(plan: Plan, verdict: Verdict, computer: Side) {
+  game = verdict.game
+  if model.is_connected(plan.villages, plan.pairs_of(game.secured)) {
+    expect computer == :securer
+  } else if not model.is_connected(plan.villages, plan.pairs_of(game.standing())) {
+    expect computer == :cutter
+  } else if game.turn == computer {
+    expect_always_wins(plan, best_move(verdict).outcome, computer)
+  } else {
+    for link in game.open() { expect_always_wins(plan, verdict.after(link), computer) }
+  }
+}
+
+test "on every small map, the computer wins a won game against every line of play" {
+  set_time_limit(120s)
+  for plan in model.every_plan(3, 3) + model.every_plan(4, 2) + model.every_plan(5, 1) {
+    var solver = Solver.new(plan)
+    for first in Side.all {
+      winner: Side = if solver.securer_wins(0, 0, first == :securer) { :securer } else { :cutter }
+      expect_always_wins(plan, Verdict.of(Game.new(plan.network(), first)), winner)
+    }
+  }
+}
+
+// The other side mostly plays well, but now and then picks a link at random.
+fn expect_keeps_any_lead(plan: Plan, seed: u64, first: Side, computer: Side) {
+  var rng = random.new(seed), verdict = Verdict.of(Game.new(plan.network(), first))
+  var has_led = verdict.favorite() == computer
+  while verdict.game.winner() is none {
+    open = verdict.game.open().list()
+    verdict = if verdict.game.turn == computer or rng.below(3) > 0 {
+      best_move(verdict).outcome
+    } else {
+      verdict.after(open[rng.below(open.size)])
+    }
+
+    has_led = has_led or verdict.favorite() == computer
+  }
+
+  expect (verdict.game.winner() == computer) == has_led
+}
+
+test "once it's winning, from the start or after a slip, the computer wins" (
+  seed: u64,
+  first: Side,
+  computer: Side,
+) {
+  expect_keeps_any_lead(model.random_plan(seed, 24, 256), seed, first, computer)
+}
+
+test "it wins on the largest maps, even with no link to spare" {
+  seed = u64(each(0..10))
+  expect_keeps_any_lead(model.largest_plan(seed, spares: each(0, 130)), seed, :cutter, :securer)
+}
+
+test "a link that alone holds two towns together is taken at once, by either side" {
+  // Each town is a triangle, and link 6 joins them.
+  plan = Plan { villages: 6, pairs: [(0, 1), (1, 2), (2, 0), (3, 4), (4, 5), (5, 3), (2, 3)] }
+  expect best_move(Verdict.of(Game.new(plan.network(), each(Side.all)))).link == 6
+}
