@@ -1,0 +1,58 @@
+import ./model
+
+fn read(text: Str) -> VillageMap {
+  var draft = Draft.new()
+  for line in text.lines() { draft.add_line(line) }
+  draft.finish()
+}
+
+fn links_in(map: VillageMap) -> List<Text> {
+  map.network.ends.map(ends => "{map.names[ends.from]}/{map.names[ends.to]}")
+}
+
+test "links, chains, lone villages and comments" {
+  map = read("# The valley\n\nUpper  Mill - Saint-Denis\r\n\tFord – Dale - Upper Mill \nTor -\n")
+  expect map.names == ["Upper Mill", "Saint-Denis", "Ford", "Dale", "Tor"]
+  expect links_in(map) == ["Upper Mill/Saint-Denis", "Ford/Dale", "Dale/Upper Mill"]
+}
+
+test "a village is the same however its name is typed, and a repeated link counts again" {
+  map = read("Évora - Beja\nBEJA - e\u{301}vora")
+  expect links_in(map) == ["Évora/Beja", "Beja/Évora"]
+  expect map.find("beja") == 1 and map.find("Evora") is none
+}
+
+test "a mistake is refused" {
+  expect read("Ash Birch") fails :no_dash
+  expect read("Ash-Birch") fails :no_dash
+  expect read(each("-", "- Ash", "Ash - Birch -", "Ash - - Birch")) fails :missing_name
+  expect read("Ash - ASH") fails :link_to_itself
+  expect read(each("Ash - Birch # fibre", "Ash - \u{1b}[2J")) fails :bad_character
+  expect read(each("", "Ash -")) fails :too_few_villages
+
+  var draft = Draft.new()
+  expect draft.add_line([0xff]) fails :not_utf8
+}
+
+test "the limits are exact" {
+  chain = List.filled_by(64, i => "v{i}").join(" - ")
+  expect read(chain).names.size == 64
+  expect read("{chain}\nextra -") fails :too_many_villages
+  expect read("a - b\n".repeat(256)).network.ends.size == 256
+  expect read("a - b\n".repeat(257)) fails :too_many_links
+}
+
+test "any map that's written out reads back the same" (seed: u64) {
+  links = model.random_plan(seed, 20, max_links).pairs.map(((from, to)) => "v {from}/v {to}")
+  if links.is_empty() { return }
+  expect links_in(read(links.join("\n").replace("/", " - "))) == links
+}
+
+test "no line makes it panic" (lines: List<List<u8>>) {
+  var draft = Draft.new()
+  for line in lines {
+    draft.add_line(line) catch _ {}
+  }
+
+  _ = draft.finish() catch _ { return }
+}
