@@ -1,0 +1,81 @@
+// Puts verdicts and their evidence into words.
+import unicode
+import unicode/wrapping
+import ./game { Game }
+import ./masks { Link, Links, Villages }
+import ./network { Ends }
+import ./verdict { Verdict }
+import ./village_map { VillageMap }
+
+pub const line_width = 80
+
+// Says who wins with each side moving first, and shows why.
+pub fn check(map: VillageMap) -> Text {
+  cutter_first = Verdict.of(Game.new(map.network, :cutter))
+  securer_first = Verdict.of(Game.new(map.network, :securer))
+  "{map.names.size} villages, {map.network.ends.size.with_noun("link", "links")}\n\n"
+    + "If the cutter moves first, the {cutter_first.favorite()} wins.\n"
+    + "If the securer moves first, the {securer_first.favorite()} wins.\n\n"
+    + evidence(map, cutter_first)
+}
+
+pub fn evidence(map: VillageMap, verdict: Verdict) -> Text {
+  if verdict.shortfall == 0 { two_trees(map, verdict) } else { bottleneck(map, verdict) }
+}
+
+fn two_trees(map: VillageMap, verdict: Verdict) -> Text {
+  [first, second] = verdict.forests
+  helped = if verdict.game.secured.is_empty() { "" } else { ", with the secured links" }
+  paragraph(
+    "These two trees share no link, and each joins every village{helped}. When a link of one is "
+      + "cut, securing a link of the other mends it."
+  )
+    + link_list(map, "Tree A", first)
+    + link_list(map, "Tree B", second)
+    + link_list(map, "In neither tree", verdict.game.open().without(first).without(second))
+}
+
+fn bottleneck(map: VillageMap, verdict: Verdict) -> Text {
+  between = verdict.bottleneck_links()
+  count = verdict.groups.size
+  paragraph(
+    "Two trees would need {2 * (count - 1)} links between these {count} groups, and the map has "
+      + "{between.size()}. That's {verdict.shortfall} too few."
+  )
+    + group_list(map, verdict.groups)
+    + link_list(map, "Links between the groups", between)
+}
+
+pub fn group_list(map: VillageMap, groups: [Villages]) -> Text {
+  var text = "\nGroups\n"
+  for group in groups {
+    text.add("  ({group.map(village => map.names[village]).join(", ")})\n")
+  }
+
+  text
+}
+
+// An empty list is left out, along with its title.
+fn link_list(map: VillageMap, title: Str, links: Links) -> Text {
+  if links.is_empty() { return "" }
+
+  var text = "\n{title}\n"
+  for link in links {
+    text.add("{"{number_of(link)}".pad_start(5)}  {pair_name(map, map.network.ends[link])}\n")
+  }
+
+  text
+}
+
+// Players count links from 1.
+pub fn number_of(link: Link) -> Int { link + 1 }
+
+// This is how a link is written in a map, so it can be pasted into one.
+pub fn pair_name(map: VillageMap, ends: Ends) -> Text {
+  "{map.names[ends.from]} - {map.names[ends.to]}"
+}
+
+pub fn paragraph(text: Str) -> Text {
+  rows = wrapping.at_spaces(text, F64(line_width), word => F64(unicode.display_width(word)))
+  rows.join("\n") + "\n"
+}
