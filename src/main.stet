@@ -2,6 +2,8 @@
 import cli
 import io
 import system
+import ./board
+import ./game { Game }
 import ./report
 import ./village_map { Draft, Mistake, VillageMap }
 
@@ -10,6 +12,7 @@ import ./village_map { Draft, Mistake, VillageMap }
 // A map has a line for each link, such as "Ash - Birch". With no FILE, type it in.
 type Command =
   | check(file: cli.File?)  // say who wins, and show the evidence
+  | show(file: cli.File?)   // draw the map
 
 Command is cli.Cli
 
@@ -48,6 +51,10 @@ fn run(command: Command) {
   var stdin = io.stdin()
   match command {
     :check(file) => io.write_stdout(report.check(load_map(file, edit stdin)))
+    :show(file) => {
+      map = load_map(file, edit stdin)
+      io.write_stdout(board.draw(map, Game.new(map.network, :cutter)))
+    }
   }
 }
 

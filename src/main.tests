@@ -79,3 +79,17 @@ test "someone at a terminal can retype a bad line" with scenarios {
     expect process.terminal_output().contains("2 villages, 2 links")
   })
 }
+
+test "a map can be drawn" with scenarios {
+  with_maps(() => {
+    expect run_command("show towns") == printed("""
+             1  2  3  4  5
+      Ash    ○  ○  ○  ·  ·
+      Birch  ○  ○  │  ·  ·
+      Cedar  ·  ·  ○  ○  ○
+      Dale   ·  ·  ·  ○  ○
+
+      ○ open   ● secured   × cut
+      """)
+  })
+}
