@@ -11,8 +11,9 @@ import ./village_map { Draft, Mistake, VillageMap }
 //
 // A map has a line for each link, such as "Ash - Birch". With no FILE, type it in.
 type Command =
-  | check(file: cli.File?)  // say who wins, and show the evidence
-  | show(file: cli.File?)   // draw the map
+  | check(file: cli.File?)    // say who wins, and show the evidence
+  | suggest(file: cli.File?)  // find the fewest new links that change the winner
+  | show(file: cli.File?)     // draw the map
 
 Command is cli.Cli
 
@@ -51,6 +52,7 @@ fn run(command: Command) {
   var stdin = io.stdin()
   match command {
     :check(file) => io.write_stdout(report.check(load_map(file, edit stdin)))
+    :suggest(file) => io.write_stdout(report.suggest(load_map(file, edit stdin)))
     :show(file) => {
       map = load_map(file, edit stdin)
       io.write_stdout(board.draw(map, Game.new(map.network, :cutter)))

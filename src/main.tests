@@ -93,3 +93,32 @@ test "a map can be drawn" with scenarios {
       """)
   })
 }
+
+test "a weak map is told which link to add, and then it's safe" with scenarios {
+  with_maps(() => {
+    expect run_command("suggest towns") == printed("""
+      With 1 new link, the securer wins even if the cutter moves first. No fewer would
+      do.
+
+        Birch - Dale
+
+      Any other link between two of these groups would do as well.
+
+      Groups
+        (Ash, Birch)
+        (Cedar, Dale)
+      """)
+    expect run_command("suggest", input: two_towns + "  Birch - Dale\n")
+      == printed("The securer wins whoever moves first, so no new link is needed.")
+  })
+}
+
+test "a full map is told how to make room" with scenarios {
+  with_maps(() => {
+    advice = run_command("suggest", input: "a - b\n".repeat(256) + "c -\n").stdout
+    expect advice.contains("With any 1 of them, the securer wins by moving first.")
+    expect advice.contains(
+      "drop any 2 of these to make room.\n\nLinks that aren't needed\n    3  a"
+    )
+  })
+}

@@ -1,8 +1,9 @@
 // Puts verdicts and their evidence into words.
 import unicode
 import unicode/wrapping
+import ./advice
 import ./game { Game }
-import ./masks { Link, Links, Villages }
+import ./masks { Link, Links, Villages, max_links }
 import ./network { Ends }
 import ./verdict { Verdict }
 import ./village_map { VillageMap }
@@ -19,6 +20,40 @@ pub fn check(map: VillageMap) -> Text {
     + evidence(map, cutter_first)
 }
 
+pub fn suggest(map: VillageMap) -> Text {
+  verdict = Verdict.of(Game.new(map.network, :cutter))
+  added = advice.new_links(map.network)
+  if added.is_empty() {
+    return "The securer wins whoever moves first, so no new link is needed.\n"
+  }
+
+  var text = paragraph(
+    "With {added.size.with_noun("new link", "new links")}, the securer wins even if the cutter "
+      + "moves first. No fewer would do.\n"
+  )
+  for ends in added { text.add("  {pair_name(map, ends)}\n") }
+
+  text.add(
+    "\n" + paragraph(
+      if added.size == 1 {
+        "Any other link between two of these groups would do as well."
+      } else {
+        "With any {added.size - 1} of them, the securer wins by moving first. You can also start with "
+          + "any other link between two of these groups, and then ask again."
+      }
+    )
+  )
+  text.add(group_list(map, verdict.groups))
+
+  excess = map.network.ends.size + added.size - max_links
+  if excess > 0 {
+    text.add("\nA map can have {max_links} links, so drop any {excess} of these to make room.\n")
+    text.add(link_list(map, "Links that aren't needed", spare_links(verdict)))
+  }
+
+  text
+}
+
 pub fn evidence(map: VillageMap, verdict: Verdict) -> Text {
   if verdict.shortfall == 0 { two_trees(map, verdict) } else { bottleneck(map, verdict) }
 }
@@ -32,7 +67,11 @@ fn two_trees(map: VillageMap, verdict: Verdict) -> Text {
   )
     + link_list(map, "Tree A", first)
     + link_list(map, "Tree B", second)
-    + link_list(map, "In neither tree", verdict.game.open().without(first).without(second))
+    + link_list(map, "In neither tree", spare_links(verdict))
+}
+
+fn spare_links(verdict: Verdict) -> Links {
+  verdict.game.open().without(verdict.forests[0]).without(verdict.forests[1])
 }
 
 fn bottleneck(map: VillageMap, verdict: Verdict) -> Text {
@@ -46,7 +85,7 @@ fn bottleneck(map: VillageMap, verdict: Verdict) -> Text {
     + link_list(map, "Links between the groups", between)
 }
 
-pub fn group_list(map: VillageMap, groups: [Villages]) -> Text {
+fn group_list(map: VillageMap, groups: [Villages]) -> Text {
   var text = "\nGroups\n"
   for group in groups {
     text.add("  ({group.map(village => map.names[village]).join(", ")})\n")
