@@ -11,7 +11,12 @@ pub fn Side.other(self) -> Side {
   if self == :cutter { :securer } else { :cutter }
 }
 
-pub type IllegalMove = game_over | no_such_link | already_secured | already_cut
+pub table IllegalMove | message: Str {
+  game_over           | "The game is over."
+  no_such_link        | "No link has that number."
+  already_secured     | "That link is secured, and stays that way."
+  already_cut         | "That link has been cut, and won't come back."
+}
 
 pub type Game {
   pub readonly network: Frozen<Network>,

@@ -3,19 +3,27 @@ import cli
 import io
 import system
 import ./board
-import ./game { Game }
+import ./game { Game, Side }
 import ./report
+import ./session { Session }
 import ./village_map { Draft, Mistake, VillageMap }
 
 // Keep the Village Connected: one side cuts links, and the other secures them.
 //
 // A map has a line for each link, such as "Ash - Birch". With no FILE, type it in.
 type Command =
-  | check(file: cli.File?)    // say who wins, and show the evidence
-  | suggest(file: cli.File?)  // find the fewest new links that change the winner
-  | show(file: cli.File?)     // draw the map
+  | play(file: cli.File?, Sides)  // play against the computer
+  | check(file: cli.File?)        // say who wins, and show the evidence
+  | suggest(file: cli.File?)      // find the fewest new links that change the winner
+  | show(file: cli.File?)         // draw the map
+
+data Sides {
+  player: Side = :securer,  // the side that you take
+  first: Side = :cutter,    // the side that moves first
+}
 
 Command is cli.Cli
+Sides is cli.Cli { player as "--as", first as "--first" }
 
 type BadLine { number: Int, mistake: Mistake }
 
@@ -48,9 +56,21 @@ fn load_map(file: cli.File?, edit stdin: io.Reader) -> VillageMap {
   read_map(edit input, is_typed: false)
 }
 
+// The end of the input counts as quitting.
+fn play(take map: VillageMap, sides: Sides, edit stdin: io.Reader) {
+  var (session, opening) = Session.start(map, sides.player, sides.first)
+  io.write_stdout(opening)
+  while session.prompt() is some(prompt) {
+    io.write_stdout(prompt)
+    line = stdin.read_line()?.utf8_lossy() else "quit"
+    io.write_stdout("\n" + session.answer(line))
+  }
+}
+
 fn run(command: Command) {
   var stdin = io.stdin()
   match command {
+    :play(file, sides) => play(load_map(file, edit stdin), sides, edit stdin)
     :check(file) => io.write_stdout(report.check(load_map(file, edit stdin)))
     :suggest(file) => io.write_stdout(report.suggest(load_map(file, edit stdin)))
     :show(file) => {

@@ -1,5 +1,5 @@
 // These tests run the real main on a simulated machine.
-import server/scenarios { CommandResult, run_command, start_command }
+import server/scenarios { CommandResult, becomes_true, run_command, start_command }
 
 const square = "Ash - Birch - Cedar - Dale - Ash - Cedar\nBirch - Dale\n"
 const two_towns = "Ash - Birch - Ash - Cedar - Dale - Cedar\n"
@@ -120,5 +120,24 @@ test "a full map is told how to make room" with scenarios {
     expect advice.contains(
       "drop any 2 of these to make room.\n\nLinks that aren't needed\n    3  a"
     )
+  })
+}
+
+test "a map can be typed in and then played, and each prompt shows before it waits" with scenarios {
+  with_maps(() => {
+    process = start_command("play --as cutter", has_terminal: true)
+    process.type_text("Ash - Birch\ndone\n")
+    expect becomes_true(1s, () => process.terminal_output().ends_with("Which link will you cut? "))
+    process.type_text("1\n")
+    expect process.wait_for_exit(1m) == 0
+    expect process.terminal_output().contains("Ash is cut off. You win!")
+  })
+}
+
+test "quitting, or the end of the input, leaves the game unfinished" with scenarios {
+  with_maps(() => {
+    result = run_command("play square --first securer", input: each("", "Quit\n1\n"))
+    expect result.exit_code == 0 and result.stdout.ends_with("The game is left unfinished.\n")
+    expect not result.stdout.contains("The computer cuts")
   })
 }

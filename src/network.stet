@@ -133,3 +133,8 @@ pub fn Network.links_between(self, groups: [Villages]) -> Links {
   for group in groups { between = between.union(@links_leaving(group)) }
   between
 }
+
+// Returns the links that run directly from one village to the other.
+pub fn Network.links_joining(self, from: Village, to: Village) -> Links {
+  if from == to { Links.empty() } else { @touching[from].intersection(@touching[to]) }
+}

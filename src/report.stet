@@ -85,11 +85,22 @@ fn bottleneck(map: VillageMap, verdict: Verdict) -> Text {
     + link_list(map, "Links between the groups", between)
 }
 
+// Says how a finished game was won.
+pub fn ending(map: VillageMap, game: Game) -> Text {
+  if game.winner() == :securer { return "The secured links join every village." }
+
+  stranded = game.network.pieces(game.standing()).min_by(piece => piece.size())
+    else panic("a map has villages")
+  "{names_of(map, stranded)} {if stranded.size() == 1 { "is" } else { "are" }} cut off."
+}
+
+fn names_of(map: VillageMap, group: Villages) -> Text {
+  group.map(village => map.names[village]).join(", ")
+}
+
 fn group_list(map: VillageMap, groups: [Villages]) -> Text {
   var text = "\nGroups\n"
-  for group in groups {
-    text.add("  ({group.map(village => map.names[village]).join(", ")})\n")
-  }
+  for group in groups { text.add("  ({names_of(map, group)})\n") }
 
   text
 }
@@ -109,8 +120,16 @@ fn link_list(map: VillageMap, title: Str, links: Links) -> Text {
 // Players count links from 1.
 pub fn number_of(link: Link) -> Int { link + 1 }
 
+pub fn link_numbered(number: Int) -> Link? {
+  if 1 <= number <= max_links { number - 1 } else { none }
+}
+
+pub fn link_name(map: VillageMap, link: Link) -> Text {
+  "link {number_of(link)} ({pair_name(map, map.network.ends[link])})"
+}
+
 // This is how a link is written in a map, so it can be pasted into one.
-pub fn pair_name(map: VillageMap, ends: Ends) -> Text {
+fn pair_name(map: VillageMap, ends: Ends) -> Text {
   "{map.names[ends.from]} - {map.names[ends.to]}"
 }
 
