@@ -42,8 +42,8 @@ test "a weak map is shown its bottleneck" with scenarios {
       If the cutter moves first, the cutter wins.
       If the securer moves first, the securer wins.
 
-      Two trees would need 2 links between these 2 groups, and the map has 1. That's 1
-      too few.
+      Two trees would need 2 links between these 2 groups. They have 1, which is 1 too
+      few. Securing the right link would make up for it, so whoever moves next wins.
 
       Groups
         (Ash, Birch)
@@ -51,6 +51,9 @@ test "a weak map is shown its bottleneck" with scenarios {
 
       Links between the groups
           3  Ash - Cedar
+
+      Tree A is whole: 1, 3, 4
+      Tree B is in two halves: 2, 5
       """)
   })
 }

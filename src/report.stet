@@ -55,7 +55,11 @@ pub fn suggest(map: VillageMap) -> Text {
 }
 
 pub fn evidence(map: VillageMap, verdict: Verdict) -> Text {
-  if verdict.shortfall == 0 { two_trees(map, verdict) } else { bottleneck(map, verdict) }
+  match verdict.shortfall {
+    0 => two_trees(map, verdict)
+    1 => bottleneck(map, verdict) + broken_trees(verdict)
+    else => bottleneck(map, verdict)
+  }
 }
 
 fn two_trees(map: VillageMap, verdict: Verdict) -> Text {
@@ -70,6 +74,28 @@ fn two_trees(map: VillageMap, verdict: Verdict) -> Text {
     + link_list(map, "In neither tree", spare_links(verdict))
 }
 
+// With one link missing, one tree is whole and the other is in two halves.
+fn broken_trees(verdict: Verdict) -> Text {
+  var text = "\n"
+  for index, forest in verdict.forests {
+    state = if forest.size() > verdict.forests[1 - index].size() {
+      "whole"
+    } else {
+      "in two halves"
+    }
+
+    numbers = if forest.is_empty() {
+      "no links"
+    } else {
+      forest.map(link => "{number_of(link)}").join(", ")
+    }
+
+    text.add(paragraph("Tree {["A", "B"][index]} is {state}: {numbers}"))
+  }
+
+  text
+}
+
 fn spare_links(verdict: Verdict) -> Links {
   verdict.game.open().without(verdict.forests[0]).without(verdict.forests[1])
 }
@@ -77,9 +103,15 @@ fn spare_links(verdict: Verdict) -> Links {
 fn bottleneck(map: VillageMap, verdict: Verdict) -> Text {
   between = verdict.bottleneck_links()
   count = verdict.groups.size
+  consequence = if verdict.shortfall == 1 {
+    "Securing the right link would make up for it, so whoever moves next wins."
+  } else {
+    "One move can make up for only one, so the cutter wins."
+  }
+
   paragraph(
-    "Two trees would need {2 * (count - 1)} links between these {count} groups, and the map has "
-      + "{between.size()}. That's {verdict.shortfall} too few."
+    "Two trees would need {2 * (count - 1)} links between these {count} groups. They have "
+      + "{between.size()}, which is {verdict.shortfall} too few. {consequence}"
   )
     + group_list(map, verdict.groups)
     + link_list(map, "Links between the groups", between)

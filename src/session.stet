@@ -11,6 +11,8 @@ import ./verdict { Verdict }
 import ./village_map { VillageMap }
 
 table Request | purpose: Str {
+  hint        | "show the best move"
+  why         | "show who's winning now, and the evidence"
   map         | "draw the map again"
   help        | "show this list"
   quit        | "stop playing"
@@ -18,7 +20,16 @@ table Request | purpose: Str {
 
 type Misunderstood = not_a_move | unknown_village(Text) | not_linked
 
-pub type Session { map: VillageMap, player: Side, verdict: Verdict, has_quit: Bool = false }
+// The move that threw away a win. There's at most one, since the computer never gives a win back.
+data Slip { played: Link, better: Link, aim: opponent.Aim }
+
+pub type Session {
+  map: VillageMap,
+  player: Side,
+  verdict: Verdict,
+  slip: Slip? = none,
+  has_quit: Bool = false,
+}
 
 // Returns the new session, and its opening text. The computer has moved if it goes first.
 pub fn Session.start(take map: VillageMap, player: Side, first: Side) -> (Session, Text) {
@@ -52,8 +63,11 @@ fn Session.introduction(self) -> Text {
     :cutter => "Cut the map in two, before the computer's secured links join every village."
   }
 
-  outlook = if @verdict.favorite() == @player { "you can win" } else { "the computer wins" }
-  paragraph("You're the {@player}. {goal} With the best play, {outlook}.") + "\n" + help()
+  paragraph("You're the {@player}. {goal} With the best play, {@outlook()}.") + "\n" + help()
+}
+
+fn Session.outlook(self) -> Text {
+  if @verdict.favorite() == @player { "you can win" } else { "the computer wins" }
 }
 
 fn help() -> Text {
@@ -63,6 +77,8 @@ fn help() -> Text {
 
 fn Session.grant(edit self, request: Request) -> Text {
   match request {
+    :hint => @hint()
+    :why => "With the best play, {@outlook()}.\n\n" + report.evidence(@map, @verdict)
     :map => board.draw(@map, @verdict.game)
     :help => help()
     :quit => {
@@ -70,6 +86,13 @@ fn Session.grant(edit self, request: Request) -> Text {
       "The game is left unfinished.\n"
     }
   }
+}
+
+fn Session.hint(self) -> Text {
+  if @verdict.game.winner() is not none { return "{IllegalMove.game_over.message}\n" }
+
+  best = opponent.best_move(@verdict)
+  paragraph("Try {link_name(@map, best.link)}. {best.aim.reason}")
 }
 
 // Where several links join the two villages, it takes one that's still open.
@@ -97,7 +120,13 @@ fn explain(problem: Misunderstood) -> Text {
 }
 
 fn Session.play(edit self, link: Link) -> Text {
-  @verdict = @verdict.after(link)
+  outcome = @verdict.after(link)
+  if @verdict.favorite() == @player and outcome.favorite() != @player {
+    best = opponent.best_move(@verdict)
+    @slip = Slip { played: link, better: best.link, aim: best.aim }
+  }
+
+  @verdict = outcome
   "You {@player.verb} {link_name(@map, link)}.\n" + @carry_on()
 }
 
@@ -115,7 +144,21 @@ fn Session.carry_on(edit self) -> Text {
   if @verdict.game.winner() is some(winner) {
     cheer = if winner == @player { "You win!" } else { "The computer wins." }
     text.add("\n" + paragraph("{report.ending(@map, @verdict.game)} {cheer}"))
+    if winner != @player { text.add("\n" + paragraph(@lesson())) }
   }
 
   text
+}
+
+// Tells a player who lost whether their play or the map was to blame.
+fn Session.lesson(self) -> Text {
+  if @slip is some(slip) {
+    return "You were winning until you {@player.past} {link_name(@map, slip.played)}. A winning "
+      + "move was {link_name(@map, slip.better)}. {slip.aim.reason}"
+  }
+
+  match @player {
+    :securer => "No play could have won that game. The suggest command shows which links to add."
+    :cutter => "No play could have won that game. The check command shows why."
+  }
 }

@@ -1,3 +1,4 @@
+import ./model
 import ./village_map { Draft }
 
 // Whoever moves first wins on this map.
@@ -71,4 +72,74 @@ test "nothing that's typed can make it panic, or undo a move" (lines: List<Text>
     expect before.cut.without(session.verdict.game.cut).is_empty()
     expect before.secured.without(session.verdict.game.secured).is_empty()
   }
+}
+
+test "a player who follows the hints wins a won game" (seed: u64, player: Side, first: Side) {
+  plan = model.random_plan(seed, 8, 256)
+  lines = List.filled_by(plan.villages, village => "v{village} -")
+    + plan.pairs.map(((from, to)) => "v{from} - v{to}")
+  var (session, shown) = start(lines.join("\n"), player, first)
+  while session.prompt() is not none {
+    hint = session.answer("hint")
+    shown = session.answer(hint.trim_prefix("Try link ").cut(' ').0)
+  }
+
+  securer_wins = plan.shortfall() <= (if first == :securer { 1 } else { 0 })
+  has_won = shown.replace("\n", " ").contains("You win!")
+  expect has_won == (securer_wins == (player == :securer))
+  expect has_won or shown.contains("No play could have won that game.")
+}
+
+test "a player who throws away a win is told where" {
+  var (session, _) = start("Ash - Birch - Ash - Cedar", :securer, :securer)
+  expect session.answer("1").ends_with("""
+    Cedar is cut off. The computer wins.
+
+    You were winning until you secured link 1 (Ash - Birch). A winning move was link
+    3 (Ash - Cedar). One tree is in two halves, and this link of the other tree
+    joins them.
+
+    """)
+}
+
+test "why shows the trees as they now stand, without the secured link" {
+  var (session, opening) = start("a - b - c - a - b - c", :cutter, :securer)
+  expect opening.contains("The computer secures link 1 ")
+  expect session.answer("why") == """
+    With the best play, the computer wins.
+
+    These two trees share no link, and each joins every village, with the secured
+    links. When a link of one is cut, securing a link of the other mends it.
+
+    Tree A
+        2  b - c
+
+    Tree B
+        3  c - a
+
+    In neither tree
+        4  a - b
+        5  b - c
+
+    """
+}
+
+test "why shows the bottleneck that a cut has made" {
+  var (session, _) = start("a - b - c - a", :securer, :cutter)
+  expect session.answer("why") == """
+    With the best play, the computer wins.
+
+    Two trees would need 4 links between these 3 groups. They have 2, which is 2 too
+    few. One move can make up for only one, so the cutter wins.
+
+    Groups
+      (a)
+      (b)
+      (c)
+
+    Links between the groups
+        2  b - c
+        3  c - a
+
+    """
 }
