@@ -12,17 +12,23 @@ import ./village_map { Draft, Mistake, VillageMap }
 //
 // A map has a line for each link, such as "Ash - Birch". With no FILE, type it in.
 type Command =
-  | play(file: cli.File?, Sides)  // play against the computer
-  | check(file: cli.File?)        // say who wins, and show the evidence
-  | suggest(file: cli.File?)      // find the fewest new links that change the winner
-  | show(file: cli.File?)         // draw the map
+  | play(file: cli.File?, Sides)     // play against the computer
+  | watch(file: cli.File?, Opening)  // watch the computer play both sides
+  | check(file: cli.File?)           // say who wins, and show the evidence
+  | suggest(file: cli.File?)         // find the fewest new links that change the winner
+  | show(file: cli.File?)            // draw the map
 
 data Sides {
   player: Side = :securer,  // the side that you take
   first: Side = :cutter,    // the side that moves first
 }
 
+data Opening {
+  first: Side = :cutter,  // the side that moves first
+}
+
 Command is cli.Cli
+Opening is cli.Cli { first as "--first" }
 Sides is cli.Cli { player as "--as", first as "--first" }
 
 type BadLine { number: Int, mistake: Mistake }
@@ -58,12 +64,12 @@ fn load_map(file: cli.File?, edit stdin: io.Reader) -> VillageMap {
 
 // The end of the input counts as quitting.
 fn play(take map: VillageMap, sides: Sides, edit stdin: io.Reader) {
-  var (session, opening) = Session.start(map, sides.player, sides.first)
+  var (game, opening) = Session.start(map, sides.player, sides.first)
   io.write_stdout(opening)
-  while session.prompt() is some(prompt) {
+  while game.prompt() is some(prompt) {
     io.write_stdout(prompt)
     line = stdin.read_line()?.utf8_lossy() else "quit"
-    io.write_stdout("\n" + session.answer(line))
+    io.write_stdout("\n" + game.answer(line))
   }
 }
 
@@ -71,6 +77,8 @@ fn run(command: Command) {
   var stdin = io.stdin()
   match command {
     :play(file, sides) => play(load_map(file, edit stdin), sides, edit stdin)
+    :watch(file, opening) =>
+      io.write_stdout(session.watch(load_map(file, edit stdin), opening.first))
     :check(file) => io.write_stdout(report.check(load_map(file, edit stdin)))
     :suggest(file) => io.write_stdout(report.suggest(load_map(file, edit stdin)))
     :show(file) => {

@@ -144,3 +144,23 @@ test "quitting, or the end of the input, leaves the game unfinished" with scenar
     expect not result.stdout.contains("The computer cuts")
   })
 }
+
+test "the computer can play both sides, and moving first decides a close map" with scenarios {
+  with_maps(() => {
+    expect run_command("watch towns") == printed("""
+      The cutter cuts link 3 (Ash - Cedar).
+        It's one of the few links in the bottleneck.
+
+             1  2  3  4  5
+      Ash    ○  ○  ×  ·  ·
+      Birch  ○  ○  ·  ·  ·
+      Cedar  ·  ·  ×  ○  ○
+      Dale   ·  ·  ·  ○  ○
+
+      ○ open   ● secured   × cut
+
+      Ash and Birch are cut off. The cutter wins.
+      """)
+    expect run_command("watch towns --first securer").stdout.ends_with("The securer wins.\n")
+  })
+}

@@ -123,16 +123,18 @@ pub fn ending(map: VillageMap, game: Game) -> Text {
 
   stranded = game.network.pieces(game.standing()).min_by(piece => piece.size())
     else panic("a map has villages")
-  "{names_of(map, stranded)} {if stranded.size() == 1 { "is" } else { "are" }} cut off."
+  names = names_of(map, stranded)
+  if names is [only] { return "{only} is cut off." }
+  "{names[..names.size - 1].join(", ")} and {names[names.size - 1]} are cut off."
 }
 
-fn names_of(map: VillageMap, group: Villages) -> Text {
-  group.map(village => map.names[village]).join(", ")
+fn names_of(map: VillageMap, group: Villages) -> List<Text> {
+  group.map(village => map.names[village])
 }
 
 fn group_list(map: VillageMap, groups: [Villages]) -> Text {
   var text = "\nGroups\n"
-  for group in groups { text.add("  ({names_of(map, group)})\n") }
+  for group in groups { text.add("  ({names_of(map, group).join(", ")})\n") }
 
   text
 }

@@ -1,5 +1,5 @@
-// A game between a person and the computer. It takes each line that's typed, and returns the text
-// to show, so it uses no ports.
+// A game between a person and the computer, or the computer and itself. A session takes each line
+// that's typed, and returns the text to show, so it uses no ports.
 import printf
 import unicode
 import ./board
@@ -161,4 +161,23 @@ fn Session.lesson(self) -> Text {
     :securer => "No play could have won that game. The suggest command shows which links to add."
     :cutter => "No play could have won that game. The check command shows why."
   }
+}
+
+// Plays both sides to the end, and returns each move, with its reason whenever that changes.
+pub fn watch(map: VillageMap, first: Side) -> Text {
+  var verdict = Verdict.of(Game.new(map.network, first)), text = ""
+  var last_aims = Map<Side, opponent.Aim>()
+  while verdict.game.winner() is none {
+    side = verdict.game.turn
+    best = opponent.best_move(verdict)
+    text.add("The {side} {side.verb}s {link_name(map, best.link)}.\n")
+    if last_aims.put(side, best.aim) != best.aim { text.add("  {best.aim.reason}\n") }
+    verdict = best.outcome
+  }
+
+  text
+    + "\n"
+    + board.draw(map, verdict.game)
+    + "\n"
+    + paragraph("{report.ending(map, verdict.game)} The {verdict.favorite()} wins.")
 }
