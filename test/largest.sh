@@ -1,0 +1,47 @@
+#!/bin/sh
+# Runs the largest maps through each command of the built program, $PROGRAM.
+set -eu
+
+# Prints this many links among 64 villages. The first 126 are two spanning trees.
+make_map() {
+  awk -v links="$1" 'BEGIN {
+    for (i = 0; i < links; i++) {
+      step = 1 + 6 * int(i / 63)
+      printf "Village %d - Village %d\n", (i % 63 * step) % 64, ((i % 63 + 1) * step) % 64
+    }
+  }'
+}
+
+# Runs a command, which has to be quick, and checks that it prints some text.
+expect_output() {
+  expected=$1
+  shift
+  timeout 10 "$PROGRAM" "$@" > out
+  grep -qF -- "$expected" out || { echo "$*: expected '$expected', but got:"; tail out; exit 1; }
+}
+
+make_map 256 > full
+make_map 126 > tight
+make_map 125 > short
+make_map 63 > chain
+
+expect_output '64 villages, 256 links' check full
+expect_output 'If the cutter moves first, the securer wins.' check tight
+expect_output 'If the cutter moves first, the cutter wins.' check short
+expect_output 'With 63 new links' suggest chain
+expect_output ' 256' show full
+
+expect_output 'securer wins.' watch full
+expect_output 'securer wins.' watch tight
+expect_output 'cutter wins.' watch short
+expect_output 'securer wins.' watch short --first securer
+
+# A player who tries each link in turn can't beat two trees.
+seq 256 > moves
+expect_output 'The computer wins.' play full --as cutter < moves
+expect_output 'The computer wins.' play tight --as cutter < moves
+
+# The suggested links, pasted into the map, change the winner.
+"$PROGRAM" suggest chain | grep ' - ' > added
+cat chain added > mended
+expect_output 'If the cutter moves first, the securer wins.' check mended
