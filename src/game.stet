@@ -29,12 +29,27 @@ pub type Game {
   claim every link: Link {
     if @secured.has(link) { link < @network.ends.size }
   }
-  claim every method {
-    identical(@network, old @network) and every link: Link {
-      (if (old @secured).has(link) { @secured.has(link) })
-        and (if (old @cut).has(link) { @cut.has(link) })
+  claim every method { @follows(old self) }
+
+// The map is the same, and every move of the earlier position still stands.
+pub spec fn Game.follows(self, earlier: Game) -> Bool {
+  identical(@network, earlier.network)
+    and every link: Link {
+      if earlier.secured.has(link) { @secured.has(link) }
     }
+    and every link: Link {
+      if earlier.cut.has(link) { @cut.has(link) }
+    }
+}
+
+// This position is the earlier one with just that link played, and the turn passed.
+pub spec fn Game.is_after(self, earlier: Game, played: Link) -> Bool {
+  @turn != earlier.turn and identical(@network, earlier.network) and every link: Link {
+    @cut.has(link) == (earlier.cut.has(link) or (link == played and earlier.turn == :cutter))
+      and @secured.has(link)
+        == (earlier.secured.has(link) or (link == played and earlier.turn == :securer))
   }
+}
 
 pub fn Game.new(take network: Network, first: Side) -> Game {
   claim every link: Link { not result.secured.has(link) and not result.cut.has(link) }
@@ -76,15 +91,7 @@ pub fn Game.play(edit self, link: Link) {
   // Every open link can be played until the game is won, and nothing else can.
   claim succeeds == ((old self).winner() is none and (old self).open().has(link))
   claim if fails { identical(self, old self) }
-
-  // A move changes just that link, and passes the turn.
-  claim if succeeds {
-    @turn != old @turn and every other: Link {
-      @cut.has(other) == ((old @cut).has(other) or (other == link and old @turn == :cutter))
-        and @secured.has(other)
-          == ((old @secured).has(other) or (other == link and old @turn == :securer))
-    }
-  }
+  claim if succeeds { @is_after(old self, link) }
 
   if @winner() is not none { fail IllegalMove.game_over }
   if link >= @network.ends.size { fail IllegalMove.no_such_link }

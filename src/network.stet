@@ -58,6 +58,15 @@ pub spec fn Network.is_joined_by(self, links: Links) -> Bool {
   }
 }
 
+pub proof fn Network.more_links_still_join(self, fewer: Links, more: Links) {
+  require @is_joined_by(fewer),
+    every link: Link {
+      if fewer.has(link) { more.has(link) }
+    }
+
+  claim @is_joined_by(more)
+}
+
 pub fn Network.joins_all(self, links: Links) -> Bool {
   claim result == @is_joined_by(links)
 

@@ -25,7 +25,10 @@ table aim_of(turn: Side, shortfall: Size) -> Aim {
 pub fn best_move(verdict: Verdict) -> Move {
   require verdict.game.winner() is none
 
-  // A side that's winning is still winning after its move.
+  claim verdict.game.open().has(result.link)
+    and result.outcome.game.is_after(verdict.game, result.link)
+
+  // A side that's winning is still winning after its move. This holds because it's checked below.
   claim if verdict.favorite() == verdict.game.turn {
     result.outcome.favorite() == verdict.game.turn
   }

@@ -30,6 +30,8 @@ pub type Session {
   slip: Slip? = none,
   has_quit: Bool = false,
 }
+  // Nothing that's typed, and no reply of the computer's, can undo a move.
+  claim every method { @verdict.game.follows(old @verdict.game) }
 
 // Returns the new session, and its opening text. The computer has moved if it goes first.
 pub fn Session.start(take map: VillageMap, player: Side, first: Side) -> (Session, Text) {

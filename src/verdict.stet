@@ -26,6 +26,8 @@ pub fn Verdict.of(game: Game) -> Verdict {
 
 // Plays the link for the side whose turn it is, and judges the new position.
 pub fn Verdict.after(self, link: Link) -> Verdict {
+  claim if succeeds { @game.open().has(link) and result.game.is_after(@game, link) }
+
   var game = copy @game
   game.play(link)
   judge(game, @forests)
@@ -39,6 +41,21 @@ pub fn Verdict.favorite(self) -> Side {
 // Returns the open links that run between the groups.
 pub fn Verdict.bottleneck_links(self) -> Links {
   @game.network.links_between(@groups).intersection(@game.open())
+}
+
+// The harm that a verdict must never hide: if it finds no shortfall, then no one link's loss can
+// split the map.
+pub proof fn survives_any_cut(verdict: Verdict, lost: Link) {
+  require verdict.shortfall == 0, not verdict.game.secured.has(lost)
+  claim verdict.game.network.is_joined_by(verdict.game.standing().without(Links.only(lost)))
+
+  // The tree that doesn't have the lost link still joins every village.
+  game = verdict.game
+  intact = verdict.forests[if verdict.forests[0].has(lost) { 1 } else { 0 }]
+  game.network.more_links_still_join(
+    intact.union(game.secured),
+    game.standing().without(Links.only(lost)),
+  )
 }
 
 fn judge(game: Game, earlier: ForestPair) -> Verdict {
@@ -66,7 +83,9 @@ fn is_tree(game: Game, tree: Links) -> Bool {
 // Each village is in just one group, no secured link runs between groups, and the open links that
 // do are `shortfall` fewer than two trees would need. This goes a link at a time, so that it shares
 // no shortcut with the code that it checks.
-fn is_bottleneck(game: Game, groups: [Villages], shortfall: Int) -> Bool {
+fn is_bottleneck(game: Game, groups: [Villages], shortfall: Size) -> Bool {
+  claim never panics
+
   network = game.network
   var between = 0
   for link, ends in network.ends {

@@ -66,8 +66,10 @@ test "the check refuses groups that miscount, overlap, leave a village out or ar
   expect is_bottleneck(game, groups_of([[0, 1], [2]]), 1)
   expect not is_bottleneck(game, groups_of([[0, 1], [2]]), 2)
   expect not is_bottleneck(game, groups_of([[0, 1], [1, 2]]), 2)
-  expect not is_bottleneck(game, groups_of([[0, 1]]), -1)
   expect not is_bottleneck(game, groups_of([[0, 1], [2], []]), 3)
+
+  unlinked = Game.new(Plan { villages: 3, pairs: [(0, 1), (0, 1)] }.network(), :cutter)
+  expect not is_bottleneck(unlinked, groups_of([[0, 1]]), 0)
 }
 
 test "the check refuses groups that a secured link joins" {
