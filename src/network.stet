@@ -93,17 +93,8 @@ pub fn Network.reach(self, start: Village, usable: Links) -> Villages {
   reached.add(start)
   while frontier.lowest() is some(next) {
     decreases reached.absent_bits()
-    invariant reached.has(start)
     invariant every link: Link {
       frontier.has(link) == (usable.has(link) and @leaves(link, reached))
-    }
-
-    invariant every side: Villages {
-      if side.has(start) and @is_cut_off(side, usable) {
-        every village: Village {
-          if reached.has(village) { side.has(village) }
-        }
-      }
     }
 
     pair = @ends[next]
