@@ -1,5 +1,4 @@
 // Sets of villages and of links, with one bit for each.
-import arrays
 
 pub const max_villages = 64
 pub const max_links = 256
@@ -72,7 +71,9 @@ pub inline fn Links.below(count: Int) -> Links {
   require 0 <= count <= max_links
   claim every link: Link { result.has(link) == (link < count) }
 
-  Links { words: arrays.filled_by(i => low_bits(count - 64 * i)) }
+  var links = Links.empty()
+  for i in 0..word_count { links.words[i] = low_bits(count - 64 * i) }
+  links
 }
 
 pub inline fn Links.has(self, link: Link) -> Bool { is_set(@words[link / 64], link % 64) }
@@ -136,7 +137,9 @@ pub Links is Iterator {
 }
 
 inline fn Links.combine(self, other: Links, operation: fn(u64, u64) -> u64) -> Links {
-  Links { words: arrays.filled_by(i => operation(@words[i], other.words[i])) }
+  var links = Links.empty()
+  for i in 0..word_count { links.words[i] = operation(@words[i], other.words[i]) }
+  links
 }
 
 inline fn is_set(word: u64, bit: Int) -> Bool {
