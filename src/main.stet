@@ -41,11 +41,11 @@ const typing_help = """
 
 // Reads up to the end of the input, or a line that says "done". A person at a terminal can retype
 // a bad line. From anywhere else it's fatal, since carrying on would judge a different map.
-fn read_map(edit input: io.Reader, is_typed: Bool) -> VillageMap {
+fn read_map(is_typed: Bool, next_line: fn() -> List<u8>? fails io.Error) -> VillageMap {
   if is_typed { io.print_error(typing_help) }
 
   var draft = Draft.new(), number = 0
-  while input.read_line() is some(line) and not line.trim().equals_no_case_ascii("done") {
+  while next_line() is some(line) and not line.trim().equals_no_case_ascii("done") {
     number += 1
     draft.add_line(line) catch mistake {
       if not is_typed { fail BadLine { number, mistake } }
@@ -56,33 +56,35 @@ fn read_map(edit input: io.Reader, is_typed: Bool) -> VillageMap {
   draft.finish()
 }
 
-fn load_map(file: cli.File?, edit stdin: io.Reader) -> VillageMap {
-  named = file else return read_map(edit stdin, Terminal.is_terminal(:input))
+// This isn't an io.Reader, which stays at its end once it gets there. Someone who ends their map
+// with Ctrl-D still has moves to type.
+fn read_stdin_line() -> List<u8>? { io.read_stdin_line(system.no_limit) }
+
+fn load_map(file: cli.File?) -> VillageMap {
+  named = file else return read_map(Terminal.is_terminal(:input), () => read_stdin_line())
   var input = io.reader(named.path())
-  read_map(edit input, is_typed: false)
+  read_map(is_typed: false, next_line: () => input.read_line())
 }
 
 // The end of the input counts as quitting.
-fn play(take map: VillageMap, sides: Sides, edit stdin: io.Reader) {
+fn play(take map: VillageMap, sides: Sides) {
   var (game, opening) = Session.start(map, sides.player, sides.first)
   io.write_stdout(opening)
   while game.prompt() is some(prompt) {
     io.write_stdout(prompt)
-    line = stdin.read_line()?.utf8_lossy() else "quit"
+    line = read_stdin_line()?.utf8_lossy() else "quit"
     io.write_stdout("\n" + game.answer(line))
   }
 }
 
 fn run(command: Command) {
-  var stdin = io.stdin()
   match command {
-    :play(file, sides) => play(load_map(file, edit stdin), sides, edit stdin)
-    :watch(file, opening) =>
-      io.write_stdout(session.watch(load_map(file, edit stdin), opening.first))
-    :check(file) => io.write_stdout(report.check(load_map(file, edit stdin)))
-    :suggest(file) => io.write_stdout(report.suggest(load_map(file, edit stdin)))
+    :play(file, sides) => play(load_map(file), sides)
+    :watch(file, opening) => io.write_stdout(session.watch(load_map(file), opening.first))
+    :check(file) => io.write_stdout(report.check(load_map(file)))
+    :suggest(file) => io.write_stdout(report.suggest(load_map(file)))
     :show(file) => {
-      map = load_map(file, edit stdin)
+      map = load_map(file)
       io.write_stdout(board.draw(map, Game.new(map.network, :cutter)))
     }
   }

@@ -164,3 +164,10 @@ test "the computer can play both sides, and moving first decides a close map" wi
     expect run_command("watch towns --first securer").stdout.ends_with("The securer wins.\n")
   })
 }
+
+test "a map and its moves can come down one pipe" with scenarios {
+  with_maps(() => {
+    expect run_command("play --as cutter", input: "Ash - Birch\ndone\n1").stdout
+      .ends_with("You win!\n")
+  })
+}
