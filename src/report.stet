@@ -33,17 +33,14 @@ pub fn suggest(map: VillageMap) -> Text {
   )
   for ends in added { text.add("  {pair_name(map, ends)}\n") }
 
-  text.add(
-    "\n" + paragraph(
-      if added.size == 1 {
-        "Any other link between two of these groups would do as well."
-      } else {
-        "With any {added.size - 1} of them, the securer wins by moving first. You can also start with "
-          + "any other link between two of these groups, and then ask again."
-      }
-    )
-  )
-  text.add(group_list(map, verdict.groups))
+  alternatives = if added.size == 1 {
+    "Any other link between two of these groups would do as well."
+  } else {
+    "With any {added.size - 1} of them, the securer wins by moving first. You can also start "
+      + "with any other link between two of these groups, and then ask again."
+  }
+
+  text.add("\n" + paragraph(alternatives) + group_list(map, verdict.groups))
 
   excess = map.network.ends.size + added.size - max_links
   if excess > 0 {
