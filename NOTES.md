@@ -16,3 +16,18 @@
 5. The new links that it suggests really change the winner, and no fewer would.
 6. The map that's played is the one I entered. A line or a move that can't be understood is refused
    with the reason, and changes nothing.
+
+## Other rules
+- Names that differ only in capitals, in spacing or in how an accent was typed are one village, which
+  is shown as it was first written. A name can't contain # or a control character.
+- The dash needs a space on each side, so Saint-Denis is one name. An en or em dash works too.
+- A link from a village to itself is refused, and so is a map with fewer than two villages.
+- A bad line that's typed at a terminal can be retyped. In a file or a pipe, it stops the command.
+- A map that starts in pieces is a win for the cutter, with no moves.
+- A move that's refused costs no turn, and there's no undo. The end of the input counts as `quit`.
+- Naming two villages that have several links plays the lowest one that's still open.
+- The computer is repeatable, and doesn't resign: in a lost game it plays at the weakest spot. It
+  always takes a win in one move, but doesn't otherwise look for the shortest.
+- Suggestions know nothing of distance or cost. Each prefers villages that aren't yet linked to each
+  other, and then those with the fewest links. New links can only help the securer, so a map that the
+  securer already wins gets none.
