@@ -73,4 +73,5 @@ would stop with an error rather than give a wrong answer.
   two, 4 with up to two, and 5 with up to one. On each, the computer wins every won game against every
   reply. Larger maps get random games.
 - That the suggested links change the winner, and that no fewer would.
-- Reading maps and moves, drawing, and putting the evidence into words.
+- Reading maps and moves, passing turns between you and the computer, drawing, and putting the
+  winner and the evidence into words.

@@ -177,9 +177,7 @@ pub fn watch(map: VillageMap, first: Side) -> Text {
     verdict = best.outcome
   }
 
-  text
-    + "\n"
-    + board.draw(map, verdict.game)
-    + "\n"
-    + paragraph("{report.ending(map, verdict.game)} The {verdict.favorite()} wins.")
+  winner = verdict.game.winner() else panic("the loop runs until there's a winner")
+  text.add("\n" + board.draw(map, verdict.game) + "\n")
+  text + paragraph("{report.ending(map, verdict.game)} The {winner} wins.")
 }
