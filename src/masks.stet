@@ -1,4 +1,5 @@
 // Sets of villages and of links, with one bit for each.
+part proofs/masks
 
 pub const max_villages = 64
 pub const max_links = 256
@@ -46,9 +47,17 @@ pub inline fn Villages.size(self) -> Int { @bits.count_ones() }
 // Gives the villages in rising order.
 pub Villages is Iterator {
   fn next(edit self) -> Village? {
+    claim if result is some(village) {
+      (old self).has(village)
+        and @absent_bits() > (old self).absent_bits()
+        and every other: Village { @has(other) == (other != village and (old self).has(other)) }
+    } else {
+      every village: Village { not (old self).has(village) and not @has(village) }
+    }
+
     if @bits == 0 { return none }
     village = @bits.trailing_zeros()
-    @bits &= @bits - 1  // This clears the lowest bit that's set.
+    @bits = without_lowest(@bits)
     village
   }
 }
@@ -77,6 +86,20 @@ pub inline fn Links.below(count: Int) -> Links {
 }
 
 pub inline fn Links.has(self, link: Link) -> Bool { is_set(@words[link / 64], link % 64) }
+
+pub spec fn Links.is_within(self, other: Links) -> Bool {
+  every link: Link {
+    if @has(link) { other.has(link) }
+  }
+}
+
+pub spec fn Links.is_apart_from(self, other: Links) -> Bool {
+  every link: Link { not (@has(link) and other.has(link)) }
+}
+
+pub spec fn Links.is_one_more_than(self, fewer: Links, extra: Link) -> Bool {
+  not fewer.has(extra) and every link: Link { @has(link) == (link == extra or fewer.has(link)) }
+}
 
 pub inline fn Links.add(edit self, link: Link) {
   claim every other: Link { @has(other) == (other == link or (old self).has(other)) }
@@ -109,7 +132,11 @@ pub inline fn Links.xor(self, other: Links) -> Links {
   @combine(other, (a, b) => a ^ b)
 }
 
-pub inline fn Links.size(self) -> Int { @words.sum(word => word.count_ones()) }
+pub inline fn Links.size(self) -> Int {
+  claim 0 <= result <= max_links
+
+  @words.sum(word => word.count_ones())
+}
 
 pub inline fn Links.lowest(self) -> Link? {
   claim if result is some(link) {
@@ -125,13 +152,24 @@ pub inline fn Links.lowest(self) -> Link? {
   none
 }
 
-pub inline fn Links.is_empty(self) -> Bool { @lowest() is none }
+pub inline fn Links.is_empty(self) -> Bool {
+  claim result == every link: Link { not @has(link) }
+
+  @lowest() is none
+}
 
 // Gives the links in rising order.
 pub Links is Iterator {
   fn next(edit self) -> Link? {
+    claim if result is some(link) {
+      (old self).is_one_more_than(self, link) and @size() == (old self).size() - 1
+    } else {
+      every link: Link { not (old self).has(link) and not @has(link) }
+    }
+
     link = try @lowest()
-    @words[link / 64] &= @words[link / 64] - 1
+    @words[link / 64] = without_lowest(@words[link / 64])
+    proof { (old self).size_is_one_more(self, link) }
     link
   }
 }
@@ -146,6 +184,15 @@ inline fn is_set(word: u64, bit: Int) -> Bool {
   require 0 <= bit < 64
 
   (word >> bit) & 1 == 1
+}
+
+inline fn without_lowest(word: u64) -> u64 {
+  require word != 0
+  claim every bit in 0..64 {
+    is_set(result, bit) == (bit != word.trailing_zeros() and is_set(word, bit))
+  }
+
+  word & (word - 1)
 }
 
 // Returns a word in which the bits below `count` are set.
