@@ -26,6 +26,33 @@ pub inline fn Villages.has_all_below(self, count: Int) -> Bool {
   (~@bits).trailing_zeros() >= count
 }
 
+pub spec fn Villages.lowest(self) -> Int {
+  opaque
+
+  claim 0 <= result <= max_villages
+  claim result == max_villages or @has(result)
+  claim every village in 0..result { not @has(village) }
+
+  @bits.trailing_zeros()
+}
+
+pub spec fn Villages.matching(is_member: fn(Village) -> Bool) -> Villages {
+  opaque
+
+  claim every village: Village { result.has(village) == is_member(village) }
+
+  var villages = Villages.empty()
+  for next in 0..max_villages {
+    invariant every village: Village {
+      villages.has(village) == (village < next and is_member(village))
+    }
+
+    if is_member(next) { villages.add(next) }
+  }
+
+  villages
+}
+
 // This gets smaller with each new village, which shows that a search ends.
 pub spec fn Villages.absent_bits(self) -> Int { u64.max_value() - @bits }
 

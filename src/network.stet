@@ -1,4 +1,6 @@
 // Which villages each link joins, and the connectivity tests on masks that all else is built on.
+part proofs/network
+
 import ./masks { Link, Links, Village, Villages, max_links, max_villages }
 
 pub data Ends { from: Village, to: Village } where from != to
@@ -67,6 +69,39 @@ pub proof fn Network.more_links_still_join(self, fewer: Links, more: Links) {
   claim @is_joined_by(more)
 }
 
+// The lowest village that the links lead to from this one. Proofs use it as the piece's name.
+pub spec fn Network.first_in_piece(self, links: Links, village: Village) -> Village {
+  opaque
+
+  claim result <= village
+
+  @reach(village, links).lowest()
+}
+
+pub spec fn Network.connects(self, links: Links, from: Village, to: Village) -> Bool {
+  @first_in_piece(links, from) == @first_in_piece(links, to)
+}
+
+// The links already connect this link's ends, so it would join nothing new.
+pub spec fn Network.spans(self, links: Links, link: Link) -> Bool {
+  link >= @ends.size or @connects(links, @ends[link].from, @ends[link].to)
+}
+
+pub spec fn Network.spans_all(self, links: Links, others: Links) -> Bool {
+  every link: Link {
+    if others.has(link) { @spans(links, link) }
+  }
+}
+
+// How many pieces the map falls into with only these links.
+pub spec fn Network.piece_count(self, links: Links) -> Int {
+  opaque
+
+  claim 1 <= result <= @village_count
+
+  @pieces_below(links, @village_count)
+}
+
 pub fn Network.joins_all(self, links: Links) -> Bool {
   claim result == @is_joined_by(links)
 
@@ -80,6 +115,7 @@ pub fn Network.joins_all(self, links: Links) -> Bool {
 // That makes one pass for each village, however many links there are.
 pub fn Network.reach(self, start: Village, usable: Links) -> Villages {
   claim terminates
+  claim never panics
   claim result.has(start) and @is_cut_off(result, usable)
   claim every side: Villages {
     if side.has(start) and @is_cut_off(side, usable) {

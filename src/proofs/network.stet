@@ -1,0 +1,248 @@
+// Lemmas about which villages links connect, and how many pieces they leave.
+part of network
+
+// How many of the pieces have a village below `end`.
+spec fn Network.pieces_below(self, links: Links, end: Int) -> Int {
+  require 0 <= end <= max_villages
+  claim min(end, 1) <= result <= end
+
+  if end == 0 { return 0 }
+  @pieces_below(links, end - 1) + Int(@first_in_piece(links, end - 1) == end - 1)
+}
+
+proof fn Network.reach_goes_both_ways(self, links: Links, from: Village, to: Village) {
+  require @reach(from, links).has(to)
+  claim @reach(to, links).has(from)
+
+  reached = @reach(to, links)
+  rest = Villages.matching(village => not reached.has(village))
+  prove @is_cut_off(rest, links)
+}
+
+pub proof fn Network.reach_finds_the_piece(self, links: Links, from: Village, to: Village) {
+  claim @reach(from, links).has(to) == @connects(links, from, to)
+
+  unfold @first_in_piece(links, from)
+  unfold @first_in_piece(links, to)
+  here = @reach(from, links)
+  there = @reach(to, links)
+  if here.has(to) {
+    @reach_goes_both_ways(links, from, to)
+    prove there.has(here.lowest()) and here.has(there.lowest())
+  } else {
+    if here.lowest() == there.lowest() {
+      @reach_goes_both_ways(links, to, there.lowest())
+      prove @reach(here.lowest(), links).has(to)
+    }
+  }
+}
+
+pub proof fn Network.first_is_in_piece(self, links: Links, village: Village) {
+  claim @connects(links, village, @first_in_piece(links, village))
+
+  unfold @first_in_piece(links, village)
+  @reach_finds_the_piece(links, village, @first_in_piece(links, village))
+}
+
+pub proof fn Network.spans_own_links(self, links: Links) {
+  claim @spans_all(links, links)
+
+  prove every link in 0..@ends.size {
+    if links.has(link) { @spans(links, link) }
+  } by {
+    @reach_finds_the_piece(links, @ends[link].from, @ends[link].to)
+  }
+}
+
+// This is the way to prove something of every two villages that links connect: show that it holds
+// for the ends of each link.
+pub proof fn Network.stays_inside(self, links: Links, side: Villages) {
+  require @is_cut_off(side, links)
+  claim every from: Village {
+    every to: Village {
+      if @connects(links, from, to) { side.has(from) == side.has(to) }
+    }
+  } by {
+    @reach_finds_the_piece(links, from, to)
+    @reach_finds_the_piece(links, to, from)
+  }
+}
+
+pub proof fn Network.pieces_stay_on_the_map(self, links: Links, from: Village, to: Village) {
+  require @connects(links, from, to)
+  claim (from < @village_count) == (to < @village_count)
+
+  @stays_inside(links, Villages.matching(village => village < @village_count))
+}
+
+pub proof fn Network.connects_as_much(self, links: Links, others: Links) {
+  require @spans_all(links, others)
+  claim every from: Village {
+    every to: Village {
+      if @connects(others, from, to) { @connects(links, from, to) }
+    }
+  } by {
+    @stays_inside(others, Villages.matching(village => @connects(links, from, village)))
+  }
+}
+
+pub proof fn Network.more_links_connect(self, fewer: Links, more: Links) {
+  require fewer.is_within(more)
+  claim every from: Village {
+    every to: Village {
+      if @connects(fewer, from, to) { @connects(more, from, to) }
+    }
+  }
+
+  claim @piece_count(more) <= @piece_count(fewer)
+
+  @spans_own_links(more)
+  @connects_as_much(more, fewer)
+  @spanning_leaves_fewer_pieces(more, fewer)
+}
+
+// Links that span some others leave no more pieces, and if they leave as many, the same ones.
+pub proof fn Network.spanning_leaves_fewer_pieces(self, links: Links, others: Links) {
+  require @spans_all(links, others)
+  claim @piece_count(links) <= @piece_count(others)
+  claim if @piece_count(links) == @piece_count(others) {
+    every from in 0..@village_count {
+      every to in 0..@village_count { @connects(links, from, to) == @connects(others, from, to) }
+    }
+  }
+
+  @connects_as_much(links, others)
+  prove every village: Village {
+    @first_in_piece(links, village) == @first_in_piece(links, @first_in_piece(others, village))
+  } by {
+    @first_is_in_piece(others, village)
+  }
+
+  @compare_pieces_below(links, others, @village_count)
+  unfold @piece_count(links)
+  unfold @piece_count(others)
+}
+
+proof fn Network.compare_pieces_below(self, links: Links, others: Links, end: Int) {
+  require 0 <= end <= max_villages,
+    every village: Village {
+      @first_in_piece(links, village) == @first_in_piece(links, @first_in_piece(others, village))
+    }
+
+  claim @pieces_below(links, end) <= @pieces_below(others, end)
+  claim if @pieces_below(links, end) == @pieces_below(others, end) {
+    every village in 0..end {
+      @first_in_piece(links, village) == @first_in_piece(others, village)
+    }
+  }
+
+  if end > 0 {
+    @compare_pieces_below(links, others, end - 1)
+    @first_is_in_piece(others, end - 1)
+  }
+}
+
+// One more link merges the pieces at its two ends, and leaves the others alone.
+pub proof fn Network.link_merges_pieces(self, fewer: Links, more: Links, extra: Link) {
+  require extra < @ends.size,
+    every link: Link { more.has(link) == (link == extra or fewer.has(link)) }
+
+  spec near = @first_in_piece(fewer, @ends[extra].from)
+  spec far = @first_in_piece(fewer, @ends[extra].to)
+  claim every village: Village {
+    first = @first_in_piece(fewer, village)
+    @first_in_piece(more, village) == if first == max(near, far) { min(near, far) } else { first }
+  } by {
+    @spans_own_links(fewer)
+    @spans_own_links(more)
+    @more_links_connect(fewer, more)
+    own = @first_in_piece(fewer, village)
+    partner = if own == near { far } else if own == far { near } else { own }
+    merged = Villages.matching(
+      other => @first_in_piece(fewer, other) == own or @first_in_piece(fewer, other) == partner
+    )
+    @stays_inside(more, merged)
+    @first_is_in_piece(more, village)
+    @first_is_in_piece(fewer, village)
+    @first_is_in_piece(fewer, @ends[extra].from)
+    @first_is_in_piece(fewer, @ends[extra].to)
+    prove merged.has(@first_in_piece(more, village))
+    prove @spans(more, extra)
+  }
+}
+
+pub proof fn Network.count_with_one_more(self, fewer: Links, more: Links, extra: Link) {
+  require every link: Link { more.has(link) == (link == extra or fewer.has(link)) }
+  claim @piece_count(more) == @piece_count(fewer) - Int(not @spans(fewer, extra))
+
+  if @spans(fewer, extra) {
+    @spans_own_links(fewer)
+    @spanning_leaves_fewer_pieces(fewer, more)
+    @more_links_connect(fewer, more)
+  } else {
+    @link_merges_pieces(fewer, more, extra)
+    pair = @ends[extra]
+    gone = max(@first_in_piece(fewer, pair.from), @first_in_piece(fewer, pair.to))
+    @first_is_in_piece(fewer, pair.from)
+    @first_is_in_piece(fewer, pair.to)
+    prove every village: Village {
+      (@first_in_piece(more, village) == village)
+        == (@first_in_piece(fewer, village) == village and village != gone)
+    }
+
+    prove every end in 0..=max_villages {
+      @pieces_below(more, end) == @pieces_below(fewer, end) - Int(gone < end)
+    }
+
+    unfold @piece_count(more)
+    unfold @piece_count(fewer)
+  }
+}
+
+// Each extra link gets rid of at most one piece.
+pub proof fn Network.links_needed(self, start: Links, extra: Links, all: Links) {
+  require every link: Link {
+    if all.has(link) { extra.has(link) or @spans(start, link) }
+  }
+
+  decreases extra.size()
+  claim @piece_count(all) >= @piece_count(start) - extra.size()
+
+  if extra.lowest() is some(next) {
+    rest = extra.without(Links.only(next))
+    further = start.union(Links.only(next))
+    extra.size_is_one_more(rest, next)
+    @count_with_one_more(start, further, next)
+    @more_links_connect(start, further)
+    @spans_own_links(further)
+    @links_needed(further, rest, all)
+  } else {
+    @spanning_leaves_fewer_pieces(start, all)
+  }
+}
+
+pub proof fn Network.joined_is_one_piece(self, links: Links) {
+  claim @is_joined_by(links) == (@piece_count(links) == 1)
+  claim @is_joined_by(links) == every village in 0..@village_count { @connects(links, 0, village) }
+
+  prove every village: Village {
+    @reach(0, links).has(village) == @connects(links, 0, village)
+  } by {
+    @reach_finds_the_piece(links, 0, village)
+  }
+
+  prove @is_joined_by(links) == every village in 0..@village_count { @connects(links, 0, village) }
+
+  @one_piece_below(links, @village_count)
+  unfold @piece_count(links)
+}
+
+proof fn Network.one_piece_below(self, links: Links, end: Int) {
+  require 1 <= end <= max_villages
+  claim (@pieces_below(links, end) == 1) == every village in 0..end { @connects(links, 0, village) }
+
+  if end > 1 {
+    @one_piece_below(links, end - 1)
+    @first_is_in_piece(links, end - 1)
+  }
+}
