@@ -5,6 +5,10 @@ import ./masks { Link, Links, Village, Villages, max_links, max_villages }
 
 pub data Ends { from: Village, to: Village } where from != to
 
+pub spec fn Ends.are(self, one: Village, other: Village) -> Bool {
+  (@from == one and @to == other) or (@from == other and @to == one)
+}
+
 // Villages and links are numbered from 0, in the order they were added.
 pub type Network {
   pub readonly village_count: Int,
@@ -142,35 +146,102 @@ pub fn Network.reach(self, start: Village, usable: Links) -> Villages {
   reached
 }
 
+// Each village is in just one of the groups, and each group has a village.
+pub spec fn Network.is_grouping(self, groups: [Villages]) -> Bool {
+  (every village in 0..@village_count { groups.count(group => group.has(village)) == 1 })
+    and every group in groups {
+      any village in 0..@village_count { group.has(village) }
+    }
+}
+
+// A village's group is all that the links connect it to.
+pub spec fn Network.are_pieces(self, groups: [Villages], links: Links) -> Bool {
+  every group in groups {
+    every from: Village {
+      every to: Village {
+        if group.has(from) { group.has(to) == @connects(links, from, to) }
+      }
+    }
+  }
+}
+
 // Returns the pieces that the map falls into with only the usable links, in the order of their
 // first villages.
 pub fn Network.pieces(self, usable: Links) -> List<Villages> {
+  claim never panics
+  claim terminates
+  claim @is_grouping(result) and @are_pieces(result, usable)
+  claim result.size == @piece_count(usable)
+
   var pieces = List<Villages>(), placed = Villages.empty()
   for village in 0..@village_count {
+    invariant pieces.size == @pieces_below(usable, village) and @are_pieces(pieces, usable)
+    invariant every piece in pieces { piece.lowest() < @village_count }
+    invariant every other: Village {
+      placed.has(other) == (@first_in_piece(usable, other) < village)
+    }
+
+    invariant every other: Village {
+      pieces.count(piece => piece.has(other)) == Int(placed.has(other))
+    }
+
+    proof { @first_names_the_piece(usable) }
     if placed.has(village) { continue }
     piece = @reach(village, usable)
+    prove every other: Village { piece.has(other) == @connects(usable, village, other) } by {
+      @reach_finds_the_piece(usable, village, other)
+    }
+
     placed = placed.union(piece)
     pieces.push(piece)
   }
 
+  proof unfold @piece_count(usable)
   pieces
 }
 
 // Returns the links that have just one end in the group. One with both ends there cancels out.
 pub fn Network.links_leaving(self, group: Villages) -> Links {
+  claim never panics
+  claim terminates
+  claim every link: Link { result.has(link) == @leaves(link, group) }
+
   var leaving = Links.empty()
-  for village in group { leaving = leaving.xor(@touching[village]) }
+  for village in group {
+    decreases u64.max_value() - _rest.absent_bits()
+    invariant every link: Link {
+      leaving.has(link) == (@leaves(link, group) != @leaves(link, _rest))
+    }
+
+    leaving = leaving.xor(@touching[village])
+  }
+
   leaving
 }
 
 // Returns the links whose ends are in different groups.
 pub fn Network.links_between(self, groups: [Villages]) -> Links {
+  claim every link: Link {
+    result.has(link) == any group in groups { @leaves(link, group) }
+  }
+
   var between = Links.empty()
-  for group in groups { between = between.union(@links_leaving(group)) }
+  for done, group in groups {
+    invariant every link: Link {
+      between.has(link) == any i in 0..done { @leaves(link, groups[i]) }
+    }
+
+    between = between.union(@links_leaving(group))
+  }
+
   between
 }
 
 // Returns the links that run directly from one village to the other.
 pub fn Network.links_joining(self, from: Village, to: Village) -> Links {
+  claim every link: Link {
+    result.has(link) == (link < @ends.size and @ends[link].are(from, to))
+  }
+
   if from == to { Links.empty() } else { @touching[from].intersection(@touching[to]) }
 }

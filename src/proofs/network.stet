@@ -44,6 +44,12 @@ pub proof fn Network.first_is_in_piece(self, links: Links, village: Village) {
   @reach_finds_the_piece(links, village, @first_in_piece(links, village))
 }
 
+proof fn Network.first_names_the_piece(self, links: Links) {
+  claim every village: Village { @connects(links, village, @first_in_piece(links, village)) } by {
+    @first_is_in_piece(links, village)
+  }
+}
+
 pub proof fn Network.spans_own_links(self, links: Links) {
   claim @spans_all(links, links)
 
@@ -244,5 +250,57 @@ proof fn Network.one_piece_below(self, links: Links, end: Int) {
   if end > 1 {
     @one_piece_below(links, end - 1)
     @first_is_in_piece(links, end - 1)
+  }
+}
+
+// The links between the pieces are those that the links don't span.
+pub proof fn Network.between_pieces(self, links: Links) {
+  claim every link: Link {
+    @links_between(@pieces(links)).has(link) == not @spans(links, link)
+  } by {
+    if link < @ends.size { @has_a_group(@pieces(links), @ends[link].from) }
+  }
+}
+
+pub proof fn Network.has_a_group(self, groups: [Villages], village: Village) {
+  require @is_grouping(groups), village < @village_count
+  claim any group in groups { group.has(village) }
+  claim groups.count(group => group.has(village)) == 1
+
+  prove groups.count(group => group.has(village)) == 1
+
+  count_range(groups, group => group.has(village))
+}
+
+// Links that stay inside the groups leave at least one piece for each group.
+pub proof fn Network.a_piece_for_each_group(self, groups: [Villages], links: Links) {
+  require @is_grouping(groups), links.is_apart_from(@links_between(groups))
+  claim @piece_count(links) >= groups.size
+
+  prove every group in groups { @first_in_piece(links, group.lowest()) == group.lowest() } by {
+    @stays_inside(links, group)
+    @first_is_in_piece(links, group.lowest())
+  }
+
+  @groups_below(groups, links, @village_count)
+  unfold @piece_count(links)
+}
+
+proof fn Network.groups_below(self, groups: [Villages], links: Links, end: Int) {
+  require 0 <= end <= @village_count,
+    @is_grouping(groups),
+    every group in groups { @first_in_piece(links, group.lowest()) == group.lowest() }
+  claim groups.count(group => group.lowest() < end) <= @pieces_below(links, end)
+
+  if end > 0 {
+    @groups_below(groups, links, end - 1)
+    if @first_in_piece(links, end - 1) == end - 1 {
+      @has_a_group(groups, end - 1)
+      prove groups.count(group => group.lowest() < end)
+        <= groups.count(group => group.lowest() < end - 1)
+          + groups.count(group => group.has(end - 1))
+    } else {
+      count_same(groups, group => group.lowest() < end, group => group.lowest() < end - 1)
+    }
   }
 }
