@@ -51,6 +51,40 @@ pub spec fn Game.is_after(self, earlier: Game, played: Link) -> Bool {
   }
 }
 
+pub spec fn Game.with_move(self, link: Link) -> Game {
+  opaque
+
+  require @open().has(link)
+  claim result.is_after(self, link)
+  claim result.open().size() == @open().size() - 1 by {
+    @open().size_is_one_more(result.open(), link)
+  }
+
+  var next = self
+  match @turn {
+    :cutter => next.cut.add(link)
+    :securer => next.secured.add(link)
+  }
+
+  next.turn = @turn.other()
+  next
+}
+
+// What it means for a game to be won: who wins if both sides try every line of play. This knows
+// nothing of trees or bottlenecks.
+pub spec fn Game.perfect_winner(self) -> Side {
+  opaque
+
+  decreases @open().size()
+
+  if @winner() is some(winner) { return winner }
+  has_winning_move = any link: Link {
+    @open().has(link) and @with_move(link).perfect_winner() == @turn
+  }
+
+  if has_winning_move { @turn } else { @turn.other() }
+}
+
 pub fn Game.new(take network: Network, first: Side) -> Game {
   claim every link: Link { not result.secured.has(link) and not result.cut.has(link) }
   claim result.turn == first
@@ -91,7 +125,9 @@ pub fn Game.play(edit self, link: Link) {
   // Every open link can be played until the game is won, and nothing else can.
   claim succeeds == ((old self).winner() is none and (old self).open().has(link))
   claim if fails { identical(self, old self) }
-  claim if succeeds { @is_after(old self, link) }
+  claim if succeeds {
+    @is_after(old self, link) and identical(self, (old self).with_move(link))
+  }
 
   if @winner() is not none { fail IllegalMove.game_over }
   if link >= @network.ends.size { fail IllegalMove.no_such_link }

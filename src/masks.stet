@@ -128,6 +128,22 @@ pub spec fn Links.is_one_more_than(self, fewer: Links, extra: Link) -> Bool {
   not fewer.has(extra) and every link: Link { @has(link) == (link == extra or fewer.has(link)) }
 }
 
+pub spec fn Links.plus(self, extra: Link) -> Links {
+  opaque
+
+  claim every link: Link { result.has(link) == (link == extra or @has(link)) }
+
+  @union(Links.only(extra))
+}
+
+pub spec fn Links.minus(self, lost: Link) -> Links {
+  opaque
+
+  claim every link: Link { result.has(link) == (link != lost and @has(link)) }
+
+  @without(Links.only(lost))
+}
+
 pub inline fn Links.add(edit self, link: Link) {
   claim every other: Link { @has(other) == (other == link or (old self).has(other)) }
 

@@ -1,6 +1,7 @@
 // Who wins from a position with the best play, and the evidence for it.
 //
 // The partitioning proposes the evidence, and this module checks it every time.
+import ./evidence
 import ./game { Game, Side }
 import ./masks { Link, Links, Villages }
 import ./network { Ends }
