@@ -56,6 +56,9 @@ pub spec fn Villages.matching(is_member: fn(Village) -> Bool) -> Villages {
 // This gets smaller with each new village, which shows that a search ends.
 pub spec fn Villages.absent_bits(self) -> Int { u64.max_value() - @bits }
 
+// This gets smaller with each village that's taken out, which shows that a loop over them ends.
+pub spec fn Villages.present_bits(self) -> Int { @bits }
+
 pub inline fn Villages.add(edit self, village: Village) {
   claim every other: Village { @has(other) == (other == village or (old self).has(other)) }
   claim (old self).has(village) or @absent_bits() < (old self).absent_bits()
@@ -76,7 +79,7 @@ pub Villages is Iterator {
   fn next(edit self) -> Village? {
     claim if result is some(village) {
       (old self).has(village)
-        and @absent_bits() > (old self).absent_bits()
+        and @present_bits() < (old self).present_bits()
         and every other: Village { @has(other) == (other != village and (old self).has(other)) }
     } else {
       every village: Village { not (old self).has(village) and not @has(village) }

@@ -77,7 +77,9 @@ pub proof fn Network.more_links_still_join(self, fewer: Links, more: Links) {
 pub spec fn Network.first_in_piece(self, links: Links, village: Village) -> Village {
   opaque
 
-  claim result <= village
+  claim result <= village and (result < @village_count) == (village < @village_count)
+
+  prove @is_cut_off(Villages.matching(other => other >= @village_count), links)
 
   @reach(village, links).lowest()
 }
@@ -208,7 +210,7 @@ pub fn Network.links_leaving(self, group: Villages) -> Links {
 
   var leaving = Links.empty()
   for village in group {
-    decreases u64.max_value() - _rest.absent_bits()
+    decreases _rest.present_bits()
     invariant every link: Link {
       leaving.has(link) == (@leaves(link, group) != @leaves(link, _rest))
     }

@@ -17,7 +17,7 @@ pub fn largest_forests(game: Game, earlier: ForestPair) -> ForestPair {
   ends = game.network.ends[..]
   open = game.open()
   clusters = game.network.pieces(game.secured)
-  var forests = [Forest.new(clusters); 2]
+  var forests = [Forest.new(proof_only(game), clusters); 2]
   for link in open.intersection(earlier[0]) { _ = forests[0].try_add(link, ends[link]) }
   for link in open.intersection(earlier[1]).without(forests[0].links) {
     _ = forests[1].try_add(link, ends[link])

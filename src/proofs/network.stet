@@ -74,13 +74,6 @@ pub proof fn Network.stays_inside(self, links: Links, side: Villages) {
   }
 }
 
-pub proof fn Network.pieces_stay_on_the_map(self, links: Links, from: Village, to: Village) {
-  require @connects(links, from, to)
-  claim (from < @village_count) == (to < @village_count)
-
-  @stays_inside(links, Villages.matching(village => village < @village_count))
-}
-
 pub proof fn Network.connects_as_much(self, links: Links, others: Links) {
   require @spans_all(links, others)
   claim every from: Village {
