@@ -2,30 +2,60 @@
 //
 // Villages that secured links have joined count as one. If both forests grow into spanning trees,
 // the securer is safe. If they can't, they expose the bottleneck that stops them.
-import ./forest { Forest }
+part proofs/partition
+
+import ./forest { Forest, is_forest }
 import ./game { Game }
 import ./masks { Link, Links, Villages, max_links }
 import ./network { Ends }
+import ./search { Search }
 
 pub type ForestPair = [Links; 2]
 
 pub const no_forests: ForestPair = [Links.empty(), Links.empty()]
 
+pub spec fn are_two_forests(game: Game, forests: ForestPair) -> Bool {
+  is_forest(game, forests[0])
+    and is_forest(game, forests[1])
+    and forests[0].is_apart_from(forests[1])
+}
+
 // Starts from what's still usable of the `earlier` forests. After a move that's nearly all of
 // them, so there's little to do, and the player sees the same trees mended rather than new ones.
 pub fn largest_forests(game: Game, earlier: ForestPair) -> ForestPair {
+  claim never panics
+  claim terminates
+  claim are_two_forests(game, result)
+
   ends = game.network.ends[..]
   open = game.open()
   clusters = game.network.pieces(game.secured)
   var forests = [Forest.new(proof_only(game), clusters); 2]
-  for link in open.intersection(earlier[0]) { _ = forests[0].try_add(link, ends[link]) }
+  for link in open.intersection(earlier[0]) {
+    decreases _rest.size()
+    invariant are_of(game, forests) and _rest.is_within(open) and forests[1].links.is_empty()
+
+    _ = forests[0].try_add(link, ends[link])
+  }
+
   for link in open.intersection(earlier[1]).without(forests[0].links) {
+    decreases _rest.size()
+    invariant are_of(game, forests)
+      and _rest.is_within(open)
+      and _rest.is_apart_from(forests[0].links)
+    invariant forests[0].links.is_apart_from(forests[1].links)
+
     _ = forests[1].try_add(link, ends[link])
   }
 
   placed = forests[0].links.union(forests[1].links)
   var room = 2 * (clusters.size - 1) - placed.size(), dead_ends = Links.empty()
   for link in open.without(placed) {
+    decreases _rest.size()
+    invariant are_of(game, forests) and forests[0].links.is_apart_from(forests[1].links)
+    invariant _rest.is_within(open) and _rest.is_apart_from(links_in(forests).union(dead_ends))
+    invariant room == 2 * (clusters.size - 1) - links_in(forests).size()
+
     if room == 0 { break }
     if make_room(edit forests, ends, link, edit dead_ends) { room -= 1 }
   }
@@ -40,26 +70,60 @@ pub fn largest_forests(game: Game, earlier: ForestPair) -> ForestPair {
 // If there's no chain, both forests are full among the links that were visited. That stays true,
 // so they're added to `dead_ends`, and no later search visits them.
 fn make_room(edit forests: [Forest; 2], ends: [Ends], new: Link, edit dead_ends: Links) -> Bool {
-  var visited = copy dead_ends, pushed_by = [u8(0); max_links]
-  var queue = [u8(new); max_links], head = 0, tail = 1
-  while head < tail {
-    link: Link = queue[head]
-    head += 1
+  spec game = (old forests)[0].game
+  proved require are_of(game, forests), ends == game.network.ends
+  proved require forests[0].links.is_apart_from(forests[1].links)
+  proved require game.open().has(new), not links_in(forests).has(new), not dead_ends.has(new)
+  claim never panics
+  claim terminates
+  claim if result {
+    has_room_for(forests, old forests, new, dead_ends)
+      and dead_ends == old dead_ends
+      and links_in(forests).size() == links_in(old forests).size() + 1
+  } else {
+    identical(forests, old forests)
+      and dead_ends.is_within(links_in(forests).union(old dead_ends).plus(new))
+  }
+
+  var visited = dead_ends.union(Links.only(new)), search = Search.new(new), head = 0
+  while head < search.size {
+    decreases max_links - head
+    invariant identical(forests, old forests) and 0 <= head <= search.size
+    invariant is_sound(search, forests, new, dead_ends, visited)
+    invariant has_tried(search, forests, visited, head)
+
+    link = search.link_at(head)
     for side in 0..2 {
+      invariant identical(forests, old forests)
+        and search.place_of(link) == head
+        and head < search.size
+      invariant is_sound(search, forests, new, dead_ends, visited)
+      invariant has_tried(search, forests, visited, head)
+      invariant every earlier in 0..side { is_blocked(forests[earlier], link, visited) }
+
+      proof { forests[side].connects_what_it_spans(link) }
       if forests[side].links.has(link) { continue }
       if forests[side].try_add(link, ends[link]) {
-        apply_swaps(edit forests, ends, pushed_by, new, link, side)
+        apply_swaps(edit forests, ends, search, new, link, side, proof_only(old forests))
+        proof {
+          links_in(forests).size_is_one_more(links_in(old forests), new)
+        }
+
         return true
       }
 
       unvisited = forests[side].path(ends[link]).without(visited)
-      visited = visited.union(unvisited)
-      for pushed in unvisited {
-        pushed_by[pushed] = u8(link)
-        queue[tail] = u8(pushed)
-        tail += 1
+      spec earlier_search = search
+      search.push_all(unvisited, link)
+      proof {
+        pushing_keeps_order(earlier_search, search, forests[0], link, visited, unvisited)
+        pushing_keeps_order(earlier_search, search, forests[1], link, visited, unvisited)
       }
+
+      visited = visited.union(unvisited)
     }
+
+    head += 1
   }
 
   dead_ends = visited
@@ -71,14 +135,27 @@ fn make_room(edit forests: [Forest; 2], ends: [Ends], new: Link, edit dead_ends:
 fn apply_swaps(
   edit forests: [Forest; 2],
   ends: [Ends],
-  pushed_by: [u8; max_links],
+  search: Search,
   first: Link,
   last: Link,
   last_side: Int,
+  before: ProofOnly<[Forest; 2]>,
 ) {
+  proved require are_of(before[0].game, before), ends == before[0].game.network.ends
+  proved require before[0].links.is_apart_from(before[1].links)
+  proved require leads_back(search, before, first)
+  proved require is_partway(search, forests, before, last, last_side)
+  claim never panics
+  claim terminates
+  claim any side in 0..2 { is_partway(search, forests, before, first, side) }
+
   var link = last, side = last_side
   while link != first {
-    pusher: Link = pushed_by[link]
+    decreases search.place_of(link)
+    invariant is_partway(search, forests, before, link, side)
+
+    proof swap_is_possible(search, forests, before, first, link, side)
+    pusher = search.pusher_of(link)
     side = 1 - side
     forests[side].swap_in(pusher, ends[pusher], link)
     link = pusher
