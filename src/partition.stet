@@ -20,12 +20,29 @@ pub spec fn are_two_forests(game: Game, forests: ForestPair) -> Bool {
     and forests[0].is_apart_from(forests[1])
 }
 
+// Each forest connects the ends of all these links by using only these, and the secured ones. So
+// there's no room for another of them, however they're swapped.
+pub spec fn are_full_among(game: Game, forests: ForestPair, links: Links) -> Bool {
+  game.network.spans_all(forests[0].intersection(links).union(game.secured), links)
+    and game.network.spans_all(forests[1].intersection(links).union(game.secured), links)
+}
+
+// There's no room for any open link that's left out.
+pub spec fn are_largest(game: Game, forests: ForestPair) -> Bool {
+  opaque
+
+  any stuck: Links {
+    are_full_among(game, forests, stuck)
+      and game.open().is_within(forests[0].union(forests[1]).union(stuck))
+  }
+}
+
 // Starts from what's still usable of the `earlier` forests. After a move that's nearly all of
 // them, so there's little to do, and the player sees the same trees mended rather than new ones.
 pub fn largest_forests(game: Game, earlier: ForestPair) -> ForestPair {
   claim never panics
   claim terminates
-  claim are_two_forests(game, result)
+  claim are_two_forests(game, result) and are_largest(game, result)
 
   ends = game.network.ends[..]
   open = game.open()
@@ -55,11 +72,14 @@ pub fn largest_forests(game: Game, earlier: ForestPair) -> ForestPair {
     invariant are_of(game, forests) and forests[0].links.is_apart_from(forests[1].links)
     invariant _rest.is_within(open) and _rest.is_apart_from(links_in(forests).union(dead_ends))
     invariant room == 2 * (clusters.size - 1) - links_in(forests).size()
+    invariant are_full_among(game, masks_of(forests), dead_ends)
+    invariant open.is_within(links_in(forests).union(dead_ends).union(_rest))
 
     if room == 0 { break }
     if make_room(edit forests, ends, link, edit dead_ends) { room -= 1 }
   }
 
+  proof no_room_is_left(game, masks_of(forests), dead_ends)
   [forests[0].links, forests[1].links]
 }
 
@@ -74,14 +94,17 @@ fn make_room(edit forests: [Forest; 2], ends: [Ends], new: Link, edit dead_ends:
   proved require are_of(game, forests), ends == game.network.ends
   proved require forests[0].links.is_apart_from(forests[1].links)
   proved require game.open().has(new), not links_in(forests).has(new), not dead_ends.has(new)
+  proved require are_full_among(game, masks_of(forests), dead_ends)
   claim never panics
   claim terminates
+  claim are_full_among(game, masks_of(forests), dead_ends)
   claim if result {
     has_room_for(forests, old forests, new, dead_ends)
       and dead_ends == old dead_ends
       and links_in(forests).size() == links_in(old forests).size() + 1
   } else {
     identical(forests, old forests)
+      and (old dead_ends).plus(new).is_within(dead_ends)
       and dead_ends.is_within(links_in(forests).union(old dead_ends).plus(new))
   }
 
@@ -107,6 +130,7 @@ fn make_room(edit forests: [Forest; 2], ends: [Ends], new: Link, edit dead_ends:
         apply_swaps(edit forests, ends, search, new, link, side, proof_only(old forests))
         proof {
           links_in(forests).size_is_one_more(links_in(old forests), new)
+          dead_ends_stay_full(game, masks_of(old forests), masks_of(forests), dead_ends)
         }
 
         return true
@@ -124,6 +148,11 @@ fn make_room(edit forests: [Forest; 2], ends: [Ends], new: Link, edit dead_ends:
     }
 
     head += 1
+  }
+
+  proof {
+    visited_links_are_spanned(forests[0], dead_ends, visited)
+    visited_links_are_spanned(forests[1], dead_ends, visited)
   }
 
   dead_ends = visited

@@ -5,6 +5,8 @@ spec fn are_of(game: Game, forests: [Forest; 2]) -> Bool {
   identical(forests[0].game, game) and identical(forests[1].game, game)
 }
 
+spec fn masks_of(forests: [Forest; 2]) -> ForestPair { [forests[0].links, forests[1].links] }
+
 spec fn links_in(forests: [Forest; 2]) -> Links { forests[0].links.union(forests[1].links) }
 
 // The forests have gained just the new link, and no dead end has changed sides.
@@ -176,4 +178,74 @@ proof fn swap_is_possible(
 
   unfold are_pushed_first(search, before[1 - side])
   cases side
+}
+
+proof fn dead_ends_stay_full(
+  game: Game,
+  before: ForestPair,
+  forests: ForestPair,
+  dead_ends: Links,
+) {
+  require are_full_among(game, before, dead_ends),
+    before[0].intersection(dead_ends).is_within(forests[0]),
+    before[1].intersection(dead_ends).is_within(forests[1])
+  claim are_full_among(game, forests, dead_ends)
+
+  game.network.more_links_connect(
+    before[0].intersection(dead_ends).union(game.secured),
+    forests[0].intersection(dead_ends).union(game.secured),
+  )
+  game.network.more_links_connect(
+    before[1].intersection(dead_ends).union(game.secured),
+    forests[1].intersection(dead_ends).union(game.secured),
+  )
+}
+
+// When a search fails, each link that it visited has its whole cycle among those visited.
+proof fn visited_links_are_spanned(forest: Forest, dead_ends: Links, visited: Links) {
+  spec network = forest.game.network
+  spec known = forest.links.intersection(dead_ends).union(forest.game.secured)
+  spec usable = forest.links.intersection(visited).union(forest.game.secured)
+
+  require network.spans_all(known, dead_ends),
+    dead_ends.is_within(visited),
+    every link: Link {
+      if visited.has(link) and not dead_ends.has(link) { is_blocked(forest, link, visited) }
+    }
+
+  claim network.spans_all(usable, visited)
+
+  network.more_links_connect(known, usable)
+  prove every link in 0..network.ends.size {
+    if is_blocked(forest, link, visited) { network.spans(usable, link) }
+  } by {
+    forest.connects_what_it_spans(link)
+    forest.path_is_enough(network.ends[link], forest.links)
+    network.more_links_connect(forest.path(network.ends[link]).union(forest.game.secured), usable)
+  }
+}
+
+// Either both forests are spanning trees, or every link that's left out is a dead end.
+proof fn no_room_is_left(game: Game, forests: ForestPair, dead_ends: Links) {
+  spec placed = forests[0].union(forests[1])
+
+  require are_two_forests(game, forests),
+    are_full_among(game, forests, dead_ends),
+    placed.size() == 2 * (game.network.piece_count(game.secured) - 1)
+      or game.open().is_within(placed.union(dead_ends))
+
+  claim are_largest(game, forests)
+
+  unfold are_largest(game, forests)
+  if game.open().is_within(placed.union(dead_ends)) { return }
+  placed.size_adds_up(forests[0], forests[1])
+  prove every side in 0..2 {
+    game.network.spans_all(forests[side].intersection(game.open()).union(game.secured), game.open())
+  } by {
+    tree = forests[side].intersection(game.open()).union(game.secured)
+    game.network.more_links_connect(forests[side].union(game.secured), tree)
+    game.network.joined_is_one_piece(tree)
+  }
+
+  prove are_full_among(game, forests, game.open())
 }
