@@ -4,6 +4,7 @@
 // the securer is safe. If they can't, they expose the bottleneck that stops them.
 part proofs/partition
 
+import ./evidence { gaps }
 import ./forest { Forest, is_forest }
 import ./game { Game }
 import ./masks { Link, Links, Villages, max_links }
@@ -34,6 +35,13 @@ pub spec fn are_largest(game: Game, forests: ForestPair) -> Bool {
   any stuck: Links {
     are_full_among(game, forests, stuck)
       and game.open().is_within(forests[0].union(forests[1]).union(stuck))
+  }
+}
+
+// These links include no secured one, and none of any set that has no room for more.
+pub spec fn splits_nothing_strong(game: Game, forests: ForestPair, between: Links) -> Bool {
+  between.is_apart_from(game.secured) and every strong: Links {
+    if are_full_among(game, forests, strong) { between.is_apart_from(strong) }
   }
 }
 
@@ -195,13 +203,31 @@ fn apply_swaps(
 // If the forests are as large as they can be, every open link between two groups is in one of them.
 // So those links fall short of two for each group but one by just as many as the forests lack.
 pub fn strong_groups(game: Game, forests: ForestPair) -> List<Villages> {
+  proved require are_two_forests(game, forests), are_largest(game, forests)
+  claim never panics
+  claim terminates
+  claim game.network.is_grouping(result)
+  claim splits_nothing_strong(game, forests, game.network.links_between(result))
+  claim game.network.links_between(result).intersection(game.open()).size()
+    == 2 * (result.size - 1) - gaps(game, forests[0]) - gaps(game, forests[1])
+
   network = game.network
   var between = Links.empty()
   loop {
+    decreases network.village_count
+      - network.piece_count(forests[0].union(game.secured).without(between))
+    invariant splits_nothing_strong(game, forests, between)
+
+    proof regroup(game, forests, 0, between)
     groups = network.pieces(forests[0].union(game.secured).without(between))
     between = network.links_between(groups)
+    proof regroup(game, forests, 1, between)
     finer = network.pieces(forests[1].union(game.secured).without(between))
-    if finer.size == groups.size { return groups }
+    if finer.size == groups.size {
+      proof count_links_between(game, forests, between, groups.size)
+      return groups
+    }
+
     between = network.links_between(finer)
   }
 }

@@ -249,3 +249,59 @@ proof fn no_room_is_left(game: Game, forests: ForestPair, dead_ends: Links) {
 
   prove are_full_among(game, forests, game.open())
 }
+
+// One round of splitting the groups, into the pieces that one forest leaves inside them.
+proof fn regroup(game: Game, forests: ForestPair, side: Int, between: Links) {
+  require 0 <= side <= 1, splits_nothing_strong(game, forests, between)
+
+  spec network = game.network
+  spec usable = forests[side].union(game.secured).without(between)
+  spec next = network.links_between(network.pieces(usable))
+  claim splits_nothing_strong(game, forests, next)
+  claim network.piece_count(forests[side].union(game.secured).without(next))
+    == network.piece_count(usable)
+  claim network.piece_count(forests[1 - side].union(game.secured).without(next))
+    >= network.piece_count(usable)
+
+  network.between_pieces(usable)
+  network.spans_own_links(usable)
+  network.more_links_connect(usable, forests[side].union(game.secured).without(next))
+  network.spanning_leaves_fewer_pieces(usable, forests[side].union(game.secured).without(next))
+  network.spanning_leaves_fewer_pieces(usable, forests[1 - side].union(game.secured).without(next))
+  prove every strong: Links {
+    if are_full_among(game, forests, strong) { next.is_apart_from(strong) }
+  } by {
+    prove between.is_apart_from(strong)
+    network.more_links_connect(forests[side].intersection(strong).union(game.secured), usable)
+  }
+}
+
+// Each link that's taken out of a forest leaves one more piece.
+pub proof fn removing_splits_pieces(game: Game, links: Links, removed: Links) {
+  require is_forest(game, links), removed.is_apart_from(game.secured)
+  claim game.network.piece_count(links.union(game.secured).without(removed))
+    == game.network.piece_count(links.union(game.secured)) + links.intersection(removed).size()
+
+  rest = links.union(game.secured).without(removed)
+  links.size_adds_up(links.intersection(removed), links.without(removed))
+  game.network.spans_own_links(game.secured)
+  game.network.spans_own_links(rest)
+  game.network.links_needed(game.secured, links.without(removed), rest)
+  game.network.links_needed(rest, links.intersection(removed), links.union(game.secured))
+}
+
+proof fn count_links_between(game: Game, forests: ForestPair, between: Links, group_count: Int) {
+  require are_two_forests(game, forests),
+    are_largest(game, forests),
+    splits_nothing_strong(game, forests, between),
+    game.network.piece_count(forests[0].union(game.secured).without(between)) == group_count,
+    game.network.piece_count(forests[1].union(game.secured).without(between)) == group_count
+  claim between.intersection(game.open()).size()
+    == 2 * (group_count - 1) - gaps(game, forests[0]) - gaps(game, forests[1])
+
+  unfold are_largest(game, forests)
+  removing_splits_pieces(game, forests[0], between)
+  removing_splits_pieces(game, forests[1], between)
+  between.intersection(game.open())
+    .size_adds_up(forests[0].intersection(between), forests[1].intersection(between))
+}
