@@ -57,6 +57,7 @@ pub proof fn gaps_after_move(game: Game, links: Links, played: Link) {
 }
 
 // Cutting a link of the bottleneck makes it one worse, and securing one makes up for at most one.
+// No other move eases it.
 pub proof fn deficit_after_move(game: Game, inner: Links, played: Link) {
   require game.open().has(played)
 
@@ -64,7 +65,7 @@ pub proof fn deficit_after_move(game: Game, inner: Links, played: Link) {
   claim if game.turn == :cutter {
     deficit(next, inner) >= deficit(game, inner) + Int(not inner.has(played))
   } else {
-    deficit(next, inner.plus(played)) >= deficit(game, inner) - 1
+    deficit(next, inner.plus(played)) >= deficit(game, inner) - Int(not inner.has(played))
   }
 
   outer = game.open().without(inner)

@@ -1,7 +1,10 @@
 // Chooses a move for either side.
+part proofs/opponent
+
+import ./evidence { gaps }
 import ./game { Side }
 import ./masks { Link, Links, Villages }
-import ./verdict { Verdict }
+import ./verdict { Verdict, groups_have_deficit, links_inside }
 
 pub table Aim | reason: Str {
   mend_tree   | "One tree is in two halves, and this link of the other tree joins them."
@@ -25,33 +28,46 @@ table aim_of(turn: Side, shortfall: Size) -> Aim {
 pub fn best_move(verdict: Verdict) -> Move {
   require verdict.game.winner() is none
 
+  claim never panics
+  claim terminates
   claim verdict.game.open().has(result.link)
     and result.outcome.game.is_after(verdict.game, result.link)
 
-  // A side that's winning is still winning after its move. This holds because it's checked below.
+  // A side that can win against every line of play still can after this move.
+  claim if verdict.game.perfect_winner() == verdict.game.turn {
+    result.outcome.game.perfect_winner() == verdict.game.turn
+  }
+
   claim if verdict.favorite() == verdict.game.turn {
     result.outcome.favorite() == verdict.game.turn
   }
 
-  side = verdict.game.turn
-  aim = aim_of(side, verdict.shortfall)
+  aim = aim_of(verdict.game.turn, verdict.shortfall)
   link = most_urgent(verdict, candidates(verdict, aim))
-  outcome = verdict.after(link) catch _ { panic("the chosen link isn't open") }
-  if verdict.favorite() == side and outcome.favorite() != side {
-    panic("the move loses a won game")
-  }
-
+  outcome = verdict.after(link) catch _ { never }
   Move { link, aim, outcome }
 }
 
 // Returns links that all achieve the aim. There's always one while the game goes on.
 fn candidates(verdict: Verdict, aim: Aim) -> Links {
+  proved require verdict.game.winner() is none, aim == aim_of(verdict.game.turn, verdict.shortfall)
+  claim never panics
+  claim terminates
+  claim are_good_moves(verdict, result)
+
   [first, second] = verdict.forests
   match aim {
-    :press_on | :break_tree => first.union(second)
-    :squeeze | :hold_out => verdict.bottleneck_links()
+    :press_on | :break_tree => {
+      proof tree_links_are_good(verdict)
+      first.union(second)
+    }
+    :squeeze | :hold_out => {
+      proof bottleneck_links_are_good(verdict)
+      verdict.bottleneck_links()
+    }
     :mend_tree => {
       (whole, broken) = if first.size() > second.size() { (first, second) } else { (second, first) }
+      proof mending_links_are_good(verdict, whole, broken)
       network = verdict.game.network
       halves = network.pieces(broken.union(verdict.game.secured))
       whole.intersection(network.links_between(halves))
@@ -62,20 +78,37 @@ fn candidates(verdict: Verdict, aim: Aim) -> Links {
 // Both sides want the same link: one whose loss would end the game at once, or else one that leaves
 // the group with the fewest links.
 fn most_urgent(verdict: Verdict, candidates: Links) -> Link {
+  proved require has_contested_link(verdict, candidates), candidates.is_within(verdict.game.open())
+  claim never panics
+  claim terminates
+  claim candidates.has(result)
+
   network = verdict.game.network
   standing = verdict.game.standing()
   if verdict.shortfall > 0 {
-    bridge =
-      candidates.first_where(link => not network.joins_all(standing.without(Links.only(link))))
-    if bridge is some(link) { return link }
+    for link in candidates {
+      decreases _rest.size()
+      invariant _rest.is_within(candidates)
+
+      if not network.joins_all(standing.without(Links.only(link))) { return link }
+    }
   }
 
-  weakest = contested_groups(verdict)
-      .map(group => network.links_leaving(group).intersection(standing))
+  groups = contested_groups(verdict)
+  borders = groups.map(group => network.links_leaving(group).intersection(standing))
+  prove any i in 0..groups.size { not borders[i].intersection(candidates).is_empty() } by {
+    if candidates.intersection(network.links_between(groups)).lowest() is some(link) {
+      if groups.find_where(group => network.leaves(link, group)) is some(at) {
+        prove borders[at].intersection(candidates).has(link)
+      }
+    }
+  }
+
+  weakest = borders
       .filter(leaving => not leaving.intersection(candidates).is_empty())
       .min_by(leaving => leaving.size())
-    else panic("every candidate leaves some group")
-  weakest.intersection(candidates).lowest() else panic("the filter kept only groups with one")
+    else never
+  weakest.intersection(candidates).lowest() else never
 }
 
 // With no bottleneck, what's left to fight over is each cluster that secured links have joined.
