@@ -87,7 +87,7 @@ pub spec fn Game.perfect_winner(self) -> Side {
 
 pub fn Game.new(take network: Network, first: Side) -> Game {
   claim every link: Link { not result.secured.has(link) and not result.cut.has(link) }
-  claim result.turn == first
+  claim result.turn == first and identical(result.network, Frozen.of(network))
 
   Game { network: Frozen.of(network), secured: Links.empty(), cut: Links.empty(), turn: first }
 }

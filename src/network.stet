@@ -25,6 +25,7 @@ pub type Network {
 
 pub fn Network.new(village_count: Int) -> Network {
   require 1 <= village_count <= max_villages
+  claim result.village_count == village_count and result.ends.is_empty()
 
   Network { village_count, ends: [], touching: [Links.empty(); max_villages] }
 }

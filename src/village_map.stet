@@ -15,22 +15,68 @@ pub table Mistake   | message: Text {
 }
 
 pub type VillageMap { pub readonly names: List<Text>, pub readonly network: Network }
+  claim @names.size == @network.village_count and are_distinct(@names)
 
 // Capitals don't matter, and nor does how an accent was typed.
-pub fn VillageMap.find(self, name: Str) -> Village? { find_name(@names, name) }
+pub fn VillageMap.find(self, name: Str) -> Village? {
+  claim every village in 0..@names.size {
+    (result == village) == is_same_name(@names[village], name)
+  }
+
+  claim if result is some(village) { village < @names.size }
+
+  find_name(@names, name)
+}
 
 // A map that's still being entered.
 pub type Draft { names: List<Text>, links: List<Ends> }
+  claim @names.size <= max_villages and @links.size <= max_links and are_distinct(@names)
+  claim every ends in @links { ends.from < @names.size and ends.to < @names.size }
 
-pub fn Draft.new() -> Draft { Draft { names: [], links: [] } }
+spec fn are_distinct(names: [Text]) -> Bool {
+  every j in 0..names.size {
+    every i in 0..j { not is_same_name(names[i], names[j]) }
+  }
+}
 
-// Takes a link such as "Ash - Birch", a chain such as "Ash - Birch - Cedar", or a village that may
-// have no link, as in "Dale -". It skips a blank line, or one that starts with #.
+// This is the earlier draft with a link from each name of the chain to the next. It has each of
+// those villages, and no other new one.
+spec fn Draft.adds_chain(self, earlier: Draft, chain: [Text]) -> Bool {
+  earlier.names.is_prefix_of(@names)
+    and earlier.links.is_prefix_of(@links)
+    and @links.size == earlier.links.size + max(chain.size - 1, 0)
+    and every i in 1..chain.size {
+      ends = @links[earlier.links.size + i - 1]
+      @is_called(ends.from, chain[i - 1]) and @is_called(ends.to, chain[i])
+    }
+    and every name in chain {
+      any village in 0..@names.size { @is_called(village, name) }
+    }
+    and every village in earlier.names.size..@names.size { chain.has(@names[village]) }
+}
+
+spec fn Draft.is_called(self, village: Int, name: Str) -> Bool {
+  0 <= village < @names.size and is_same_name(@names[village], name)
+}
+
+pub fn Draft.new() -> Draft {
+  claim result.names.is_empty() and result.links.is_empty()
+
+  Draft { names: [], links: [] }
+}
+
 pub fn Draft.add_line(edit self, line: [u8]) {
   claim if fails { identical(self, old self) }
+  claim if succeeds { @adds_chain(old self, names_on(line)) }
 
+  self = @with_chain(names_on(line))
+}
+
+// Takes a link such as "Ash - Birch", a chain such as "Ash - Birch - Cedar", or a village that may
+// have no link, as in "Dale -". A blank line has no names, and nor does one that starts with #.
+fn names_on(line: [u8]) -> List<Text> {
   text = unicode.trim(line.utf8() else fail Mistake.not_utf8)
-  if text.is_empty() or text.starts_with("#") { return }
+  if text.is_empty() or text.starts_with("#") { return [] }
 
   var names = split_names(text)
   if names.any(name => name.chars.any(c => c == '#' or c.is_unsafe_to_print())) {
@@ -40,10 +86,14 @@ pub fn Draft.add_line(edit self, line: [u8]) {
   if names.size == 1 { fail Mistake.no_dash }
   if names is [_, ""] { names.truncate(1) }
   if names.has("") { fail Mistake.missing_name }
-  self = @with_chain(names)
+  names
 }
 
 pub fn Draft.finish(self) -> VillageMap {
+  claim never panics
+  claim succeeds == (@names.size >= 2)
+  claim if succeeds { result.names == @names and result.network.ends == @links }
+
   if @names.size < 2 { fail Mistake.too_few_villages }
 
   var network = Network.new(@names.size)
@@ -57,8 +107,17 @@ pub fn split_names(text: Str) -> List<Text> {
 }
 
 fn Draft.with_chain(self, names: [Text]) -> Draft {
+  claim if succeeds { result.adds_chain(self, names) }
+
   var draft = copy self, previous: Village? = none
-  for name in names {
+  for done, name in names {
+    invariant draft.adds_chain(self, names[..done])
+    invariant if previous is some(from) {
+      done > 0 and draft.is_called(from, names[done - 1])
+    } else {
+      done == 0
+    }
+
     village = draft.find_or_add(name)
     if previous is some(from) {
       if from == village { fail Mistake.link_to_itself }
@@ -73,6 +132,13 @@ fn Draft.with_chain(self, names: [Text]) -> Draft {
 }
 
 fn Draft.find_or_add(edit self, name: Str) -> Village {
+  claim @links == old @links
+  claim @names == old @names
+    or (@names.size == old @names.size + 1
+      and (old @names).is_prefix_of(@names)
+      and @names[@names.size - 1] == name)
+  claim if succeeds { @is_called(result, name) }
+
   if find_name(@names, name) is some(village) { return village }
   if @names.size == max_villages { fail Mistake.too_many_villages }
   @names.push(name)
@@ -80,6 +146,16 @@ fn Draft.find_or_add(edit self, name: Str) -> Village {
 }
 
 fn find_name(names: [Text], name: Str) -> Village? {
+  claim if result is some(village) {
+    village < names.size and is_same_name(names[village], name)
+  } else {
+    every known in names { not is_same_name(known, name) }
+  }
+
   key = unicode.name_key(name)
   Village(try names.find_where(known => unicode.name_key(known) == key))
+}
+
+spec fn is_same_name(one: Str, other: Str) -> Bool {
+  unicode.name_key(one) == unicode.name_key(other)
 }
