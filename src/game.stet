@@ -8,6 +8,8 @@ pub table Side | verb: Str | past: Str {
 }
 
 pub fn Side.other(self) -> Side {
+  claim result != self
+
   if self == :cutter { :securer } else { :cutter }
 }
 
@@ -83,6 +85,14 @@ pub spec fn Game.perfect_winner(self) -> Side {
   }
 
   if has_winning_move { @turn } else { @turn.other() }
+}
+
+// No move helps a side that has already lost with the best play.
+pub proof fn Game.lost_stays_lost(self, link: Link) {
+  require @winner() is none, @open().has(link), @perfect_winner() != @turn
+  claim @with_move(link).perfect_winner() == @perfect_winner()
+
+  unfold @perfect_winner()
 }
 
 pub fn Game.new(take network: Network, first: Side) -> Game {

@@ -26,18 +26,15 @@ table aim_of(turn: Side, shortfall: Size) -> Aim {
 }
 
 pub fn best_move(verdict: Verdict) -> Move {
-  require verdict.game.winner() is none
-
+  proved require verdict.game.winner() is none
   claim never panics
   claim terminates
   claim verdict.game.open().has(result.link)
     and result.outcome.game.is_after(verdict.game, result.link)
+    and identical(result.outcome.game, verdict.game.with_move(result.link))
 
-  // A side that can win against every line of play still can after this move.
-  claim if verdict.game.perfect_winner() == verdict.game.turn {
-    result.outcome.game.perfect_winner() == verdict.game.turn
-  }
-
+  // Whoever can win against every line of play still can after this move.
+  claim result.outcome.game.perfect_winner() == verdict.game.perfect_winner()
   claim if verdict.favorite() == verdict.game.turn {
     result.outcome.favorite() == verdict.game.turn
   }
@@ -45,6 +42,7 @@ pub fn best_move(verdict: Verdict) -> Move {
   aim = aim_of(verdict.game.turn, verdict.shortfall)
   link = most_urgent(verdict, candidates(verdict, aim))
   outcome = verdict.after(link) catch _ { never }
+  proof if verdict.favorite() != verdict.game.turn { verdict.game.lost_stays_lost(link) }
   Move { link, aim, outcome }
 }
 

@@ -32,12 +32,37 @@ pub type Session {
 }
   // Nothing that's typed, and no reply of the computer's, can undo a move.
   claim every method { @verdict.game.follows(old @verdict.game) }
+  // The game is on the session's map, and the player is only ever asked for their own side's move.
+  claim identical(@verdict.game.network, Frozen.of(@map.network))
+  claim @verdict.game.turn == @player or @verdict.game.winner() is not none
+  claim every method { identical(@map, old @map) and @player == old @player }
+  // The computer never loses a won game, whatever is typed.
+  claim every method {
+    if old @verdict.game.perfect_winner() != @player { @verdict.game.perfect_winner() != @player }
+  }
+  // A win only changes hands by a slip, so without one, a player who lost never had a chance.
+  claim every method {
+    if @slip is none {
+      old @slip is none and @verdict.game.perfect_winner() == old @verdict.game.perfect_winner()
+    }
+  }
+
+// The position is the earlier one after the computer's move, or unchanged if none was due.
+spec fn follows_reply(game: Game, earlier: Game, player: Side) -> Bool {
+  if earlier.turn == player or earlier.winner() is not none { return identical(game, earlier) }
+  any link: Link { earlier.open().has(link) and game.is_after(earlier, link) }
+}
 
 // Returns the new session, and its opening text. The computer has moved if it goes first.
 pub fn Session.start(take map: VillageMap, player: Side, first: Side) -> (Session, Text) {
-  verdict = Verdict.of(Game.new(map.network, first))
-  var session = Session { map, player, verdict }
-  opening = session.introduction() + session.carry_on()
+  spec fresh = Game.new((old map).network, first)
+  claim identical(result.0.map, map) and result.0.player == player and result.0.slip is none
+  claim follows_reply(result.0.verdict.game, fresh, player)
+  claim result.0.verdict.game.perfect_winner() == fresh.perfect_winner()
+
+  (verdict, reply) = after_reply(map, Verdict.of(Game.new(map.network, first)), player)
+  session = Session { map, player, verdict }
+  opening = session.introduction() + reply + session.position()
   (session, opening)
 }
 
@@ -48,6 +73,19 @@ pub fn Session.prompt(self) -> Text? {
 }
 
 pub fn Session.answer(edit self, line: Str) -> Text {
+  // A request or a refused move leaves the position and the turn as they were. Any other line plays
+  // the link that it names, and gets one reply.
+  spec before = old @verdict.game
+  claim if Request.from_name(unicode.trim(line).lower_ascii()) is some(request) {
+    identical(self, Session { ..old self, has_quit: old @has_quit or request == :quit })
+  } else if (old self).find_link(unicode.trim(line)) returns link
+      and before.winner() is none
+      and before.open().has(link) {
+    follows_reply(@verdict.game, before.with_move(link), @player)
+  } else {
+    identical(self, old self)
+  }
+
   typed = unicode.trim(line)
   if Request.from_name(typed.lower_ascii()) is some(request) { return @grant(request) }
 
@@ -99,6 +137,15 @@ fn Session.hint(self) -> Text {
 
 // Where several links join the two villages, it takes one that's still open.
 fn Session.find_link(self, typed: Str) -> Link {
+  claim if succeeds and typed.to_int() is some(number) { report.number_of(result) == number }
+  claim if succeeds and typed.to_int() is none {
+    village_map.split_names(typed) is [first, second]
+      and @map.find(first) is some(from)
+      and @map.find(second) is some(to)
+      and @map.network.ends.get(result) is some(ends)
+      and ends.are(from, to)
+  }
+
   if typed.to_int() is some(number) {
     return report.link_numbered(number) else fail IllegalMove.no_such_link
   }
@@ -128,21 +175,26 @@ fn Session.play(edit self, link: Link) -> Text {
     @slip = Slip { played: link, better: best.link, aim: best.aim }
   }
 
-  @verdict = outcome
-  "You {@player.verb} {link_name(@map, link)}.\n" + @carry_on()
+  proof if @verdict.favorite() != @player { @verdict.game.lost_stays_lost(link) }
+  (verdict, reply) = after_reply(@map, outcome, @player)
+  @verdict = verdict
+  "You {@player.verb} {link_name(@map, link)}.\n" + reply + @position()
 }
 
-// Makes the computer's move if one is due, and shows where that leaves the game.
-fn Session.carry_on(edit self) -> Text {
-  var text = ""
-  side = @verdict.game.turn
-  if side != @player and @verdict.game.winner() is none {
-    reply = opponent.best_move(@verdict)
-    text = "\nThe computer {side.verb}s {link_name(@map, reply.link)}.\n"
-    @verdict = reply.outcome
-  }
+// Makes the computer's move if one is due, and says what it was.
+fn after_reply(map: VillageMap, take verdict: Verdict, player: Side) -> (Verdict, Text) {
+  claim follows_reply(result.0.game, verdict.game, player)
+  claim result.0.game.perfect_winner() == verdict.game.perfect_winner()
 
-  text.add("\n" + board.draw(@map, @verdict.game))
+  side = verdict.game.turn
+  if side == player or verdict.game.winner() is not none { return (verdict, "") }
+  reply = opponent.best_move(verdict)
+  (reply.outcome, "\nThe computer {side.verb}s {link_name(map, reply.link)}.\n")
+}
+
+// Draws the map, and says how the game ended if it has.
+fn Session.position(self) -> Text {
+  var text = "\n" + board.draw(@map, @verdict.game)
   if @verdict.game.winner() is some(winner) {
     cheer = if winner == @player { "You win!" } else { "The computer wins." }
     text.add("\n" + paragraph("{report.ending(@map, @verdict.game)} {cheer}"))
@@ -167,9 +219,16 @@ fn Session.lesson(self) -> Text {
 
 // Plays both sides to the end, and returns each move, with its reason whenever that changes.
 pub fn watch(map: VillageMap, first: Side) -> Text {
+  // The game that's shown is won by the side that could win it from the start.
+  spec favorite = Game.new(map.network, first).perfect_winner()
+  claim before report.ending(_, game) { game.winner() == favorite }
+
   var verdict = Verdict.of(Game.new(map.network, first)), text = ""
   var last_aims = Map<Side, opponent.Aim>()
   while verdict.game.winner() is none {
+    invariant verdict.game.perfect_winner() == favorite
+    decreases verdict.game.open().size()
+
     side = verdict.game.turn
     best = opponent.best_move(verdict)
     text.add("The {side} {side.verb}s {link_name(map, best.link)}.\n")
