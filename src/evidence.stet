@@ -33,6 +33,34 @@ pub proof fn gaps_cover_deficit(game: Game, first: Links, second: Links, inner: 
   used.size_is_at_most(game.open().without(inner))
 }
 
+// If the trees lack no more than the bottleneck does, they have all of its links, and each holds
+// every group together.
+pub proof fn tight_bottleneck_is_held(game: Game, first: Links, second: Links, inner: Links) {
+  require are_disjoint(game, first, second),
+    game.secured.is_empty(),
+    gaps(game, first) + gaps(game, second) <= deficit(game, inner)
+  claim game.open().is_within(inner.union(first).union(second))
+  claim game.network.piece_count(first.intersection(inner)) <= game.network.piece_count(inner)
+  claim game.network.piece_count(second.intersection(inner)) <= game.network.piece_count(inner)
+
+  network = game.network
+  network.more_links_connect(first.intersection(inner), inner)
+  network.more_links_connect(second.intersection(inner), inner)
+  network.spans_own_links(first.intersection(inner))
+  network.spans_own_links(second.intersection(inner))
+  network.links_needed(first.intersection(inner), first.without(inner), first.union(game.secured))
+  network.links_needed(
+    second.intersection(inner),
+    second.without(inner),
+    second.union(game.secured),
+  )
+  used = first.union(second).without(inner)
+  unused = game.open().without(inner).without(used)
+  used.size_adds_up(first.without(inner), second.without(inner))
+  game.open().without(inner).size_adds_up(used, unused)
+  unused.size_is_zero_when_empty()
+}
+
 // Cutting a link opens a gap only if it's one of these. Securing one closes a gap if it runs
 // across it, and never opens one.
 pub proof fn gaps_after_move(game: Game, links: Links, played: Link) {

@@ -204,13 +204,47 @@ pub inline fn Links.is_empty(self) -> Bool {
   @lowest() is none
 }
 
+pub spec fn Links.matching(is_member: fn(Link) -> Bool) -> Links {
+  opaque
+
+  claim every link: Link { result.has(link) == is_member(link) }
+
+  var links = Links.empty()
+  for next in 0..max_links {
+    invariant every link: Link { links.has(link) == (link < next and is_member(link)) }
+
+    if is_member(next) { links.add(next) }
+  }
+
+  links
+}
+
+pub fn Links.list(self) -> List<Link> {
+  claim never panics
+  claim terminates
+  claim result.size == @size() and result.all_distinct(link => link)
+  claim every link: Link { result.has(link) == @has(link) }
+
+  var members = List<Link>()
+  for link in copy self {
+    decreases _rest.size()
+    invariant members.size == @size() - _rest.size() and members.all_distinct(each => each)
+    invariant _rest.is_within(self)
+    invariant every other: Link { members.has(other) == (@has(other) and not _rest.has(other)) }
+
+    members.push(link)
+  }
+
+  members
+}
+
 // Gives the links in rising order.
 pub Links is Iterator {
   fn next(edit self) -> Link? {
     claim if result is some(link) {
       (old self).is_one_more_than(self, link) and @size() == (old self).size() - 1
     } else {
-      every link: Link { not (old self).has(link) and not @has(link) }
+      (old self).size() == 0 and every link: Link { not (old self).has(link) and not @has(link) }
     }
 
     link = try @lowest()

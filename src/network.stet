@@ -149,11 +149,12 @@ pub fn Network.reach(self, start: Village, usable: Links) -> Villages {
   reached
 }
 
-// Each village is in just one of the groups, and each group has a village.
+// Each village is in just one of the groups. Each group has a village, and none that's off the map.
 pub spec fn Network.is_grouping(self, groups: [Villages]) -> Bool {
   (every village in 0..@village_count { groups.count(group => group.has(village)) == 1 })
     and every group in groups {
-      any village in 0..@village_count { group.has(village) }
+      (any village in 0..@village_count { group.has(village) })
+        and every village in @village_count..max_villages { not group.has(village) }
     }
 }
 

@@ -1,7 +1,7 @@
 // Who wins from a position with the best play, and the evidence for it.
 import ./evidence { deficit, gaps }
 import ./game { Game, Side }
-import ./masks { Link, Links, Villages }
+import ./masks { Link, Links, Villages, max_villages }
 import ./network { Network }
 import ./partition { ForestPair, are_two_forests }
 
@@ -191,6 +191,7 @@ fn is_each_in_one(network: Network, groups: [Villages]) -> Bool {
 
   for group in groups {
     if not any village in 0..network.village_count { group.has(village) } { return false }
+    if any village in network.village_count..max_villages { group.has(village) } { return false }
   }
 
   true

@@ -67,6 +67,7 @@ test "the check refuses groups that miscount, overlap, leave a village out or ar
   expect not is_bottleneck(game, groups_of([[0, 1], [2]]), 2)
   expect not is_bottleneck(game, groups_of([[0, 1], [1, 2]]), 2)
   expect not is_bottleneck(game, groups_of([[0, 1], [2], []]), 3)
+  expect not is_bottleneck(game, groups_of([[0, 1], [2, 3]]), 1)
 
   unlinked = Game.new(Plan { villages: 3, pairs: [(0, 1), (0, 1)] }.network(), :cutter)
   expect not is_bottleneck(unlinked, groups_of([[0, 1]]), 0)

@@ -57,3 +57,13 @@ pub proof fn Links.size_is_at_most(self, more: Links) {
 
   more.size_adds_up(self, more.without(self))
 }
+
+pub proof fn Links.size_of_below(count: Int) {
+  require 0 <= count <= max_links
+  claim Links.below(count).size() == count
+
+  if count > 0 {
+    Links.size_of_below(count - 1)
+    Links.below(count).size_is_one_more(Links.below(count - 1), count - 1)
+  }
+}

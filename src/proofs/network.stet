@@ -117,27 +117,62 @@ pub proof fn Network.spanning_leaves_fewer_pieces(self, links: Links, others: Li
     @first_is_in_piece(others, village)
   }
 
-  @compare_pieces_below(links, others, @village_count)
+  @compare_pieces_below(links, self, others, @village_count)
   unfold @piece_count(links)
   unfold @piece_count(others)
 }
 
-proof fn Network.compare_pieces_below(self, links: Links, others: Links, end: Int) {
-  require 0 <= end <= max_villages,
-    every village: Village {
-      @first_in_piece(links, village) == @first_in_piece(links, @first_in_piece(others, village))
+// Links connect as much as they did on another map that they were copied from.
+pub proof fn Network.copies_connect(self, links: Links, source: Network, originals: Links) {
+  require source.village_count == @village_count,
+    every link, ends in source.ends {
+      if originals.has(link) { @connects(links, ends.from, ends.to) }
     }
 
-  claim @pieces_below(links, end) <= @pieces_below(others, end)
-  claim if @pieces_below(links, end) == @pieces_below(others, end) {
+  claim @piece_count(links) <= source.piece_count(originals)
+  claim every from: Village {
+    every to: Village {
+      if source.connects(originals, from, to) { @connects(links, from, to) }
+    }
+  }
+
+  prove every from: Village {
+    every to: Village {
+      if source.connects(originals, from, to) { @connects(links, from, to) }
+    }
+  } by {
+    source.stays_inside(originals, Villages.matching(village => @connects(links, from, village)))
+  }
+
+  source.first_names_the_piece(originals)
+  @compare_pieces_below(links, source, originals, @village_count)
+  unfold @piece_count(links)
+  unfold source.piece_count(originals)
+}
+
+proof fn Network.compare_pieces_below(
+  self,
+  links: Links,
+  source: Network,
+  others: Links,
+  end: Int,
+) {
+  require 0 <= end <= max_villages,
+    every village: Village {
+      @first_in_piece(links, village)
+        == @first_in_piece(links, source.first_in_piece(others, village))
+    }
+
+  claim @pieces_below(links, end) <= source.pieces_below(others, end)
+  claim if @pieces_below(links, end) == source.pieces_below(others, end) {
     every village in 0..end {
-      @first_in_piece(links, village) == @first_in_piece(others, village)
+      @first_in_piece(links, village) == source.first_in_piece(others, village)
     }
   }
 
   if end > 0 {
-    @compare_pieces_below(links, others, end - 1)
-    @first_is_in_piece(others, end - 1)
+    @compare_pieces_below(links, source, others, end - 1)
+    source.first_is_in_piece(others, end - 1)
   }
 }
 
@@ -220,6 +255,20 @@ pub proof fn Network.links_needed(self, start: Links, extra: Links, all: Links) 
   }
 }
 
+pub proof fn Network.no_links_leave_every_piece(self, links: Links) {
+  require links.is_empty()
+  claim @piece_count(links) == @village_count
+
+  prove every village: Village { @first_in_piece(links, village) == village } by {
+    @stays_inside(links, Villages.matching(other => other == village))
+    @first_is_in_piece(links, village)
+  }
+
+  prove every end in 0..=max_villages { @pieces_below(links, end) == end }
+
+  unfold @piece_count(links)
+}
+
 pub proof fn Network.joined_is_one_piece(self, links: Links) {
   claim @is_joined_by(links) == (@piece_count(links) == 1)
   claim @is_joined_by(links) == every village in 0..@village_count { @connects(links, 0, village) }
@@ -263,6 +312,22 @@ pub proof fn Network.has_a_group(self, groups: [Villages], village: Village) {
   prove groups.count(group => group.has(village)) == 1
 
   count_range(groups, group => group.has(village))
+}
+
+pub proof fn Network.groups_are_apart(self, groups: [Villages]) {
+  require @is_grouping(groups)
+  claim every j in 0..groups.size {
+    every i in 0..j {
+      every village: Village { not (groups[i].has(village) and groups[j].has(village)) }
+    }
+  } by {
+    @has_a_group(groups, village)
+    count_join(groups[..j], groups[j..], group => group.has(village))
+    count_range(groups[..j], group => group.has(village))
+    count_range(groups[j..], group => group.has(village))
+    prove groups[..j][i].has(village) and groups[j..][0].has(village)
+    prove groups[..j] + groups[j..] == groups
+  }
 }
 
 // Links that stay inside the groups leave at least one piece for each group.
