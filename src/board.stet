@@ -19,6 +19,8 @@ const fewest_columns = 8
 
 // A map that's too wide for the screen is drawn in several panels, one below another.
 pub fn draw(map: VillageMap, game: Game) -> Text {
+  proved require map.is_played_in(game)
+
   links = game.network.all_links().list()
   if links.is_empty() { return "The map has no links.\n" }
 
@@ -44,12 +46,16 @@ pub fn draw(map: VillageMap, game: Game) -> Text {
 }
 
 fn has_link(game: Game, links: [Link], village: Village) -> Bool {
+  proved require every link in links { link < game.network.ends.size }
+
   links.any(
     link => game.network.ends[link].from == village or game.network.ends[link].to == village
   )
 }
 
 fn cell(game: Game, link: Link, village: Village) -> Text {
+  proved require link < game.network.ends.size
+
   ends = game.network.ends[link]
   look: Look = if game.secured.has(link) {
     :secured

@@ -1,4 +1,6 @@
 // The command line, and all of the program's input and output.
+must only panic explicitly
+
 import cli
 import io
 import system

@@ -52,6 +52,8 @@ pub fn suggest(map: VillageMap) -> Text {
 }
 
 pub fn evidence(map: VillageMap, verdict: Verdict) -> Text {
+  proved require map.is_played_in(verdict.game)
+
   match verdict.shortfall {
     0 => two_trees(map, verdict)
     1 => bottleneck(map, verdict) + broken_trees(verdict)
@@ -60,6 +62,8 @@ pub fn evidence(map: VillageMap, verdict: Verdict) -> Text {
 }
 
 fn two_trees(map: VillageMap, verdict: Verdict) -> Text {
+  proved require map.is_played_in(verdict.game)
+
   [first, second] = verdict.forests
   helped = if verdict.game.secured.is_empty() { "" } else { ", with the secured links" }
   paragraph(
@@ -98,6 +102,8 @@ fn spare_links(verdict: Verdict) -> Links {
 }
 
 fn bottleneck(map: VillageMap, verdict: Verdict) -> Text {
+  proved require map.is_played_in(verdict.game)
+
   between = verdict.bottleneck_links()
   count = verdict.groups.size
   consequence = if verdict.shortfall == 1 {
@@ -116,17 +122,25 @@ fn bottleneck(map: VillageMap, verdict: Verdict) -> Text {
 
 // Says how a finished game was won.
 pub fn ending(map: VillageMap, game: Game) -> Text {
+  proved require map.is_played_in(game)
+
   if game.winner() == :securer { return "The secured links join every village." }
 
-  stranded = game.network.pieces(game.standing()).min_by(piece => piece.size())
-    else panic("a map has villages")
+  stranded = game.network.pieces(game.standing()).min_by(piece => piece.size()) else never
   names = names_of(map, stranded)
   if names is [only] { return "{only} is cut off." }
   "{names[..names.size - 1].join(", ")} and {names[names.size - 1]} are cut off."
 }
 
 fn names_of(map: VillageMap, group: Villages) -> List<Text> {
-  group.map(village => map.names[village])
+  claim result.is_empty() == every village in 0..map.names.size { not group.has(village) }
+
+  var names = List<Text>()
+  for village, name in map.names {
+    if group.has(village) { names.push(name) }
+  }
+
+  names
 }
 
 fn group_list(map: VillageMap, groups: [Villages]) -> Text {
@@ -138,10 +152,12 @@ fn group_list(map: VillageMap, groups: [Villages]) -> Text {
 
 // An empty list is left out, along with its title.
 fn link_list(map: VillageMap, title: Str, links: Links) -> Text {
+  proved require links.is_within(map.network.all_links())
+
   if links.is_empty() { return "" }
 
   var text = "\n{title}\n"
-  for link in links {
+  for link in links.list() {
     text.add("{"{number_of(link)}".pad_start(5)}  {pair_name(map, map.network.ends[link])}\n")
   }
 
@@ -156,11 +172,15 @@ pub fn link_numbered(number: Int) -> Link? {
 }
 
 pub fn link_name(map: VillageMap, link: Link) -> Text {
+  proved require link < map.network.ends.size
+
   "link {number_of(link)} ({pair_name(map, map.network.ends[link])})"
 }
 
 // This is how a link is written in a map, so it can be pasted into one.
 fn pair_name(map: VillageMap, ends: Ends) -> Text {
+  proved require ends.from < map.names.size, ends.to < map.names.size
+
   "{map.names[ends.from]} - {map.names[ends.to]}"
 }
 

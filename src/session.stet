@@ -33,8 +33,9 @@ pub type Session {
   // Nothing that's typed, and no reply of the computer's, can undo a move.
   claim every method { @verdict.game.follows(old @verdict.game) }
   // The game is on the session's map, and the player is only ever asked for their own side's move.
-  claim identical(@verdict.game.network, Frozen.of(@map.network))
+  claim @map.is_played_in(@verdict.game)
   claim @verdict.game.turn == @player or @verdict.game.winner() is not none
+  claim if @slip is some(slip) { max(slip.played, slip.better) < @map.network.ends.size }
   claim every method { identical(@map, old @map) and @player == old @player }
   // The computer never loses a won game, whatever is typed.
   claim every method {
@@ -183,6 +184,7 @@ fn Session.play(edit self, link: Link) -> Text {
 
 // Makes the computer's move if one is due, and says what it was.
 fn after_reply(map: VillageMap, take verdict: Verdict, player: Side) -> (Verdict, Text) {
+  proved require map.is_played_in(verdict.game)
   claim follows_reply(result.0.game, verdict.game, player)
   claim result.0.game.perfect_winner() == verdict.game.perfect_winner()
 
@@ -226,7 +228,7 @@ pub fn watch(map: VillageMap, first: Side) -> Text {
   var verdict = Verdict.of(Game.new(map.network, first)), text = ""
   var last_aims = Map<Side, opponent.Aim>()
   while verdict.game.winner() is none {
-    invariant verdict.game.perfect_winner() == favorite
+    invariant map.is_played_in(verdict.game) and verdict.game.perfect_winner() == favorite
     decreases verdict.game.open().size()
 
     side = verdict.game.turn
@@ -236,7 +238,7 @@ pub fn watch(map: VillageMap, first: Side) -> Text {
     verdict = best.outcome
   }
 
-  winner = verdict.game.winner() else panic("the loop runs until there's a winner")
+  winner = verdict.game.winner() else never
   text.add("\n" + board.draw(map, verdict.game) + "\n")
   text + paragraph("{report.ending(map, verdict.game)} The {winner} wins.")
 }

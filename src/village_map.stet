@@ -1,5 +1,6 @@
 // A map as people write it, with names for its villages.
 import unicode
+import ./game { Game }
 import ./masks { Village, max_links, max_villages }
 import ./network { Ends, Network }
 
@@ -16,6 +17,10 @@ pub table Mistake   | message: Text {
 
 pub type VillageMap { pub readonly names: List<Text>, pub readonly network: Network }
   claim @names.size == @network.village_count and are_distinct(@names)
+
+pub spec fn VillageMap.is_played_in(self, game: Game) -> Bool {
+  identical(game.network, Frozen.of(@network))
+}
 
 // Capitals don't matter, and nor does how an accent was typed.
 pub fn VillageMap.find(self, name: Str) -> Village? {
@@ -146,6 +151,7 @@ fn Draft.find_or_add(edit self, name: Str) -> Village {
 }
 
 fn find_name(names: [Text], name: Str) -> Village? {
+  proved require names.size <= max_villages
   claim if result is some(village) {
     village < names.size and is_same_name(names[village], name)
   } else {
