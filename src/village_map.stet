@@ -83,11 +83,12 @@ fn names_on(line: [u8]) -> List<Text> {
   text = unicode.trim(line.utf8() else fail Mistake.not_utf8)
   if text.is_empty() or text.starts_with("#") { return [] }
 
-  var names = split_names(text)
-  if names.any(name => name.chars.any(c => c == '#' or c.is_unsafe_to_print())) {
+  // This looks at the whole line, since splitting it would take a lone CR for a space.
+  if text.chars.any(c => c == '#' or (c != '\t' and c.is_unsafe_to_print())) {
     fail Mistake.bad_character
   }
 
+  var names = split_names(text)
   if names.size == 1 { fail Mistake.no_dash }
   if names is [_, ""] { names.truncate(1) }
   if names.has("") { fail Mistake.missing_name }

@@ -34,6 +34,12 @@ test "a mistake is refused" {
   expect draft.add_line([0xff]) fails :not_utf8
 }
 
+test "lines that end in something other than LF aren't run together into one chain" {
+  ending = each("\r", "\u{b}", "\u{c}", "\u{85}", "\u{2028}", "\u{2029}")
+  expect read("Ash - Birch{ending}Cedar - Dale") fails :bad_character
+  expect links_in(read("Upper\tMill\t-\tDale")) == ["Upper Mill/Dale"]
+}
+
 test "the limits are exact" {
   chain = List.filled_by(64, i => "v{i}").join(" - ")
   expect read(chain).names.size == 64
