@@ -125,3 +125,74 @@ fn numbers_after(label: Str, text: Str) -> List<Int> {
   numbers = rest.cut_text("Tree").0.trim()
   if numbers == "no links" { [] } else { numbers.split(',').map(each => number(each)) }
 }
+
+// Takes in each move that's announced, such as "You cut link 3 (v0 - v1).", and returns the verbs.
+pub fn Position.follow(edit self, text: Str) -> List<Text> {
+  var verbs = List<Text>()
+  for line in text.lines() {
+    (who, some(what)) = line.cut_text(" link ") else continue
+    verb = who.cut_last(' ').1 else continue
+    if verb is not ("cut" | "cuts" | "secure" | "secures") or not what.ends_with(").") { continue }
+    if not (who.starts_with("You {verb}") or who.starts_with("The ")) { continue }
+
+    link = number(what.cut(' ').0)
+    expect @winner() is none and @open().has(link)
+    expect what == "{link} ({pair_text(@plan.pairs[link - 1])})."
+    if verb.starts_with("cut") { @cut.push(link) } else { @secured.push(link) }
+    verbs.push(verb)
+  }
+
+  verbs
+}
+
+pub fn Position.winner(self) -> Text? {
+  if @piece_count([]) == 1 {
+    "securer"
+  } else if @piece_count(@open()) > 1 {
+    "cutter"
+  } else {
+    none
+  }
+}
+
+// Each link has to be marked at its own two villages, and nowhere else, in the right way.
+pub fn Position.expect_drawing(self, text: Str) {
+  var marks = List<(Int, Int, Text)>()
+  for panel in paragraphs(text) {
+    rows = panel.lines().filter(row => not row.is_empty())
+    if rows.is_empty() or not rows[0].starts_with("  ") { continue }
+    links = rows[0].words().map(word => number(word))
+    for row in rows[1..] {
+      cells = row.words().list()
+      expect cells.size == 1 + links.size
+      for column, cell in cells[1..] {
+        if cell is "○" | "●" | "×" { marks.push((links[column], village(cells[0]), cell)) }
+      }
+    }
+  }
+
+  var expected = List<(Int, Int, Text)>()
+  for index, (from, to) in @plan.pairs {
+    link = index + 1
+    mark = if @secured.has(link) { "●" } else if @cut.has(link) { "×" } else { "○" }
+    expected.append([(link, from, mark), (link, to, mark)])
+  }
+
+  expect marks.sorted() == expected.sorted()
+}
+
+// The villages that are said to be cut off have to be one whole piece of what's left.
+pub fn Position.expect_ending(self, text: Str) {
+  ending =
+    unwrapped(text).cut_text("× cut").1 else unwrapped(text).cut_text("no links.").1 else never
+  expect ending.contains("The secured links join every village.") == (@winner() == "securer")
+  if @winner() == "securer" { return }
+
+  (names, some(_)) = ending.cut_text(" cut off.") else panic("nothing is cut off: {ending}")
+  stranded =
+    names.replace(",", " ").words().filter(word => word.starts_with("v")).map(name => village(name))
+  labels = @labels(@open())
+  expect stranded.sorted() == List
+    .filled_by(@plan.villages, each => each)
+    .filter(each => labels[each] == labels[stranded[0]])
+}

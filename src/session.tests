@@ -1,4 +1,6 @@
-import ./model
+import random
+import ./model { Plan }
+import ./printed { Position, unwrapped }
 import ./village_map { Draft }
 
 // Whoever moves first wins on this map.
@@ -142,4 +144,106 @@ test "why shows the bottleneck that a cut has made" {
         3  c - a
 
     """
+}
+
+// Types a number or two villages, which often can't be played, or else what the hint says. Returns
+// the line, and the link that it should play.
+fn choose_line(edit rng: random.Rng, position: Position, hinted: Int) -> (Text, Int?) {
+  pairs = position.plan.pairs
+  number = if rng.below(2) == 0 { hinted } else { rng.below(pairs.size + 2) }
+  if not (1 <= number <= pairs.size) or rng.below(3) > 0 {
+    return ("{number}", if position.open().has(number) { number } else { none })
+  }
+
+  (from, to) = pairs[number - 1]
+  lowest = position.open()
+    .first_where(link => pairs[link - 1] == (from, to) or pairs[link - 1] == (to, from))
+  ("V{to} - v{from}", lowest)
+}
+
+// Returns whether the player can win, by the evidence that's printed.
+fn checked_outlook(edit session: Session, position: Position, player: Side) -> Bool {
+  why = session.answer("why")
+  can_win = position.evidence_favors_securer(why, player == :securer) == (player == :securer)
+  expect why.starts_with(
+    "With the best play, {if can_win { "you can win" } else { "the computer wins" }}."
+  )
+  can_win
+}
+
+// Plays a whole game by reading only what's printed, and checks all of that on the way.
+fn expect_honest_game(plan: Plan, seed: u64, player: Side, first: Side) {
+  var (session, shown) = start(printed.map_text(plan), player, first)
+  var rng = random.new(seed), position = Position { plan }, slip: (Int, Int)? = none
+  is_on = position.winner() is none
+  expect position.follow(shown).size == Int(is_on and first != player)
+  var could_win = unwrapped(shown).contains("you can win")
+  was_winning = could_win
+  while session.prompt() is not none {
+    expect position.winner() is none
+    position.expect_drawing(session.answer("map"))
+    can_win = checked_outlook(edit session, position, player)
+    expect can_win == could_win or (not can_win and slip is not none)
+    could_win = can_win
+
+    hinted = printed.number(session.answer("hint").trim_prefix("Try link ").cut(' ').0)
+    (line, meant) = choose_line(edit rng, position, hinted)
+    shown = session.answer(line)
+    verbs = position.follow(shown)
+    played = meant else {
+      expect verbs.is_empty()
+      continue
+    }
+
+    expect shown.starts_with("You {player.verb} link {played} ")
+    expect verbs == [player.verb, "{player.other().verb}s"]
+      or verbs == [player.verb] and position.winner() == player.name
+    position.expect_drawing(shown)
+    if can_win {
+      slip = if played == hinted { none } else { (played, hinted) }
+    }
+  }
+
+  position.expect_ending(shown)
+  ending = unwrapped(shown)
+  has_won = position.winner() == player.name
+  expect ending.contains("You win!") == has_won and ending.contains("The computer wins.") != has_won
+  expect ending.contains("No play could have won") == not was_winning
+  expect was_winning or not has_won
+  if was_winning and not has_won {
+    (played, better) = slip else panic("a player who followed the hint lost a won game")
+    expect ending.contains("until you {player.past} link {played} (")
+    expect ending.contains("A winning move was link {better} (")
+  }
+}
+
+test "all that's printed during a game is true of the moves that were announced" (seed: u64) {
+  plan = model.random_plan(seed, 10, 256)
+  for player in Side.all {
+    for first in Side.all { expect_honest_game(plan, seed, player, first) }
+  }
+}
+
+test "it's true on the largest map too" {
+  set_time_limit(120s)
+  expect_honest_game(model.largest_plan(1), 1, each(Side.all), :cutter)
+}
+
+test "watch announces a whole legal game, which the side that check names wins" (
+  seed: u64,
+  first: Side,
+) {
+  plan = model.random_plan(seed, 24, 256)
+  map = printed.enter(printed.map_text(plan))
+  text = watch(map, first)
+  var position = Position { plan }
+  for turn, verb in position.follow(text) {
+    expect verb == "{(if turn % 2 == 0 { first } else { first.other() }).verb}s"
+  }
+
+  winner = position.winner() else panic("the game stopped early")
+  position.expect_drawing(text)
+  position.expect_ending(text)
+  expect unwrapped(text).ends_with("The {winner} wins. ")
+  expect report.check(map).contains("If the {first} moves first, the {winner} wins.")
 }
