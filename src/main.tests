@@ -1,5 +1,7 @@
 // These tests run the real main on a simulated machine.
 import server/scenarios { CommandResult, becomes_true, run_command, start_command }
+import ./model
+import ./printed as output
 
 const square = "Ash - Birch - Cedar - Dale - Ash - Cedar\nBirch - Dale\n"
 const two_towns = "Ash - Birch - Ash - Cedar - Dale - Cedar\n"
@@ -94,6 +96,16 @@ test "a map can be drawn" with scenarios {
 
       ○ open   ● secured   × cut
       """)
+  })
+}
+
+test "any map is drawn as it was entered, from a file or a pipe" (seed: u64) with scenarios {
+  plan = model.random_plan(seed, 64, 256)
+  text = output.map_text(plan).replace("\n", "\r\n\n# A comment - not a link\n")
+  scenarios.run(main, autostart: false, files: [("drawn", text)], () => {
+    position = output.Position { plan }
+    position.expect_drawing(run_command("show drawn").stdout)
+    position.expect_drawing(run_command("show", input: "{text}\nDone\nv0 - v1\n").stdout)
   })
 }
 

@@ -64,3 +64,15 @@ test "a link that alone holds two towns together is taken at once, by either sid
   plan = Plan { villages: 6, pairs: [(0, 1), (1, 2), (2, 0), (3, 4), (4, 5), (5, 3), (2, 3)] }
   expect best_move(Verdict.of(Game.new(plan.network(), each(Side.all)))).link == 6
 }
+
+test "whenever one move would win the game, it's taken" (seed: u64, first: Side) {
+  var rng = random.new(seed)
+  var verdict = Verdict.of(Game.new(model.random_plan(seed, 10, 256).network(), first))
+  while verdict.game.winner() is none {
+    side = verdict.game.turn
+    outcomes = verdict.game.open().map(link => verdict.after(link))
+    expect (best_move(verdict).outcome.game.winner() == side)
+      == outcomes.any(outcome => outcome.game.winner() == side)
+    verdict = outcomes[rng.below(outcomes.size)]
+  }
+}

@@ -19,6 +19,23 @@ test "on every small map, the favorite is who wins when every line is tried" {
   }
 }
 
+// The proofs define who wins in their own way, so this holds that to a search that shares no code.
+test "the favorite is right on close maps of 6 and 7 villages too" {
+  set_time_limit(120s)
+  villages = each(6, 7)
+  plans = List
+    .filled_by(400, seed => model.random_plan(u64(seed), villages, masks.max_links))
+    .filter(plan => plan.villages == villages and -2 <= plan.pairs.size - 2 * (villages - 1) <= 0)
+    .first_items(6)
+  expect plans.size == 6
+  for plan in plans {
+    var solver = Solver.new(plan)
+    for first in Side.all {
+      expect_right_favorite(Verdict.of(Game.new(plan.network(), first)), edit solver)
+    }
+  }
+}
+
 test "the favorite is right all through a random game" (seed: u64, first: Side, picks: [u8; 9]) {
   plan = model.random_plan(seed, 5, 9)
   var solver = Solver.new(plan), verdict = Verdict.of(Game.new(plan.network(), first))
