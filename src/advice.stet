@@ -4,8 +4,8 @@ part proofs/advice
 import ./evidence { gaps }
 import ./game { Game }
 import ./masks { Link, Links, Village, Villages, max_links, max_villages }
-import ./partition
 import ./network { Ends, Network }
+import ./partition
 import ./verdict { Verdict, groups_have_deficit, links_inside }
 
 // No move has been made, and the cutter goes first.
@@ -48,10 +48,8 @@ pub fn new_links(network: Network) -> List<Ends> {
     invariant is_opening(verdict.game, network.village_count)
     invariant network.ends.is_prefix_of(links)
       and links.size + verdict.shortfall == network.ends.size + first.shortfall
-    invariant every ends in links {
-      ends.from < network.village_count and ends.to < network.village_count
-    }
 
+    // The map that's judged is a part of the whole one, so its two trees will serve for that too.
     invariant are_taken_from(verdict.game.network.ends, links, origins)
 
     proof verdict.game.network.groups_are_apart(verdict.groups)
@@ -99,22 +97,17 @@ fn links_joining(groups: [Villages]) -> List<Ends> {
 
   var links = List<Ends>(), earlier = Villages.empty()
   for done, group in groups {
-    invariant every ends in links { runs_between(ends, groups) }
     invariant every village: Village {
       earlier.has(village) == any i in 0..done { groups[i].has(village) }
     }
 
-    invariant done < 2 or not links.is_empty()
-
     for to in group {
       decreases _rest.present_bits()
-      invariant every ends in links { runs_between(ends, groups) }
       invariant every village: Village { group.has(village) or not _rest.has(village) }
       invariant done < 1 or not links.is_empty() or _rest.has(group.lowest())
 
       for from in copy earlier {
         decreases _rest.present_bits()
-        invariant every ends in links { runs_between(ends, groups) }
         invariant every village: Village { earlier.has(village) or not _rest.has(village) }
         invariant done < 1 or not links.is_empty() or _rest.has(groups[0].lowest())
 
@@ -143,7 +136,6 @@ fn forests_with(verdict: Verdict, link: Ends) -> Network {
   kept = kept_links(verdict)
   for done, old_link in kept {
     invariant network.ends.size == done and network.village_count == old_network.village_count
-    invariant every i in 0..done { network.ends[i] == old_network.ends[kept[i]] }
 
     network.add_link(old_network.ends[old_link])
   }

@@ -125,7 +125,6 @@ pub proof fn trees_win(game: Game, first: Links, second: Links) {
   decreases game.open().size()
   claim game.perfect_winner() == :securer
 
-  unfold game.perfect_winner()
   network = game.network
   (whole, other) = if gaps(game, first) == 0 { (first, second) } else { (second, first) }
   network.joined_is_one_piece(whole.union(game.secured))
@@ -155,7 +154,6 @@ pub proof fn bottleneck_wins(game: Game, inner: Links) {
   decreases game.open().size()
   claim game.perfect_winner() == :cutter
 
-  unfold game.perfect_winner()
   network = game.network
   network.more_links_connect(game.secured, inner)
   network.joined_is_one_piece(game.secured)

@@ -39,18 +39,7 @@ pub fn Forest.new(game: ProofOnly<Game>, clusters: [Villages]) -> Forest {
   claim identical(result.game, game) and result.links.is_empty()
 
   var piece_of = [Villages.empty(); max_villages]
-  for done, cluster in clusters {
-    invariant every village: Village {
-      (any i in 0..done { clusters[i].has(village) }) == piece_of[village].has(village)
-    }
-
-    invariant every from: Village {
-      every to: Village {
-        piece_of[from].has(to)
-          == (piece_of[from].has(from) and game.network.connects(game.secured, from, to))
-      }
-    }
-
+  for cluster in clusters {
     spec before = piece_of
     for village in cluster {
       decreases _rest.present_bits()

@@ -87,14 +87,6 @@ pub spec fn Game.perfect_winner(self) -> Side {
   if has_winning_move { @turn } else { @turn.other() }
 }
 
-// No move helps a side that has already lost with the best play.
-pub proof fn Game.lost_stays_lost(self, link: Link) {
-  require @winner() is none, @open().has(link), @perfect_winner() != @turn
-  claim @with_move(link).perfect_winner() == @perfect_winner()
-
-  unfold @perfect_winner()
-}
-
 pub fn Game.new(take network: Network, first: Side) -> Game {
   claim every link: Link { not result.secured.has(link) and not result.cut.has(link) }
   claim result.turn == first and identical(result.network, Frozen.of(network))

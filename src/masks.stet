@@ -249,7 +249,6 @@ pub Links is Iterator {
 
     link = try @lowest()
     @words[link / 64] = without_lowest(@words[link / 64])
-    proof { (old self).size_is_one_more(self, link) }
     link
   }
 }

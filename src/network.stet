@@ -149,9 +149,15 @@ pub fn Network.reach(self, start: Village, usable: Links) -> Villages {
   reached
 }
 
+spec fn is_in_just_one(groups: [Villages], village: Village) -> Bool {
+  opaque
+
+  groups.count(group => group.has(village)) == 1
+}
+
 // Each village is in just one of the groups. Each group has a village, and none that's off the map.
 pub spec fn Network.is_grouping(self, groups: [Villages]) -> Bool {
-  (every village in 0..@village_count { groups.count(group => group.has(village)) == 1 })
+  (every village in 0..@village_count { is_in_just_one(groups, village) })
     and every group in groups {
       (any village in 0..@village_count { group.has(village) })
         and every village in @village_count..max_villages { not group.has(village) }
@@ -179,8 +185,8 @@ pub fn Network.pieces(self, usable: Links) -> List<Villages> {
 
   var pieces = List<Villages>(), placed = Villages.empty()
   for village in 0..@village_count {
+    // Each piece is found just once, from its first village.
     invariant pieces.size == @pieces_below(usable, village) and @are_pieces(pieces, usable)
-    invariant every piece in pieces { piece.lowest() < @village_count }
     invariant every other: Village {
       placed.has(other) == (@first_in_piece(usable, other) < village)
     }
@@ -200,7 +206,6 @@ pub fn Network.pieces(self, usable: Links) -> List<Villages> {
     pieces.push(piece)
   }
 
-  proof unfold @piece_count(usable)
   pieces
 }
 
@@ -230,14 +235,7 @@ pub fn Network.links_between(self, groups: [Villages]) -> Links {
   }
 
   var between = Links.empty()
-  for done, group in groups {
-    invariant every link: Link {
-      between.has(link) == any i in 0..done { @leaves(link, groups[i]) }
-    }
-
-    between = between.union(@links_leaving(group))
-  }
-
+  for group in groups { between = between.union(@links_leaving(group)) }
   between
 }
 

@@ -42,7 +42,6 @@ pub fn best_move(verdict: Verdict) -> Move {
   aim = aim_of(verdict.game.turn, verdict.shortfall)
   link = most_urgent(verdict, candidates(verdict, aim))
   outcome = verdict.after(link) catch _ { never }
-  proof if verdict.favorite() != verdict.game.turn { verdict.game.lost_stays_lost(link) }
   Move { link, aim, outcome }
 }
 

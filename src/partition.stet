@@ -68,7 +68,6 @@ pub fn largest_forests(game: Game, earlier: ForestPair) -> ForestPair {
     invariant are_of(game, forests)
       and _rest.is_within(open)
       and _rest.is_apart_from(forests[0].links)
-    invariant forests[0].links.is_apart_from(forests[1].links)
 
     _ = forests[1].try_add(link, ends[link])
   }
@@ -216,6 +215,8 @@ pub fn strong_groups(game: Game, forests: ForestPair) -> List<Villages> {
   loop {
     decreases network.village_count
       - network.piece_count(forests[0].union(game.secured).without(between))
+
+    // The dead ends are never split, which keeps the links that were left out inside the groups.
     invariant splits_nothing_strong(game, forests, between)
 
     proof regroup(game, forests, 0, between)

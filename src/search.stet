@@ -33,7 +33,6 @@ pub inline fn Search.pusher_of(self, link: Link) -> Link { @pushed_by[link] }
 pub inline fn Search.new(first: Link) -> Search {
   claim result.size == 1 and every link: Link { result.found.has(link) == (link == first) }
 
-  proof { Links.only(first).size_is_one_more(Links.empty(), first) }
   Search {
     queue: [u8(first); max_links],
     pushed_by: [u8(0); max_links],

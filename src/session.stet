@@ -176,7 +176,6 @@ fn Session.play(edit self, link: Link) -> Text {
     @slip = Slip { played: link, better: best.link, aim: best.aim }
   }
 
-  proof if @verdict.favorite() != @player { @verdict.game.lost_stays_lost(link) }
   (verdict, reply) = after_reply(@map, outcome, @player)
   @verdict = verdict
   "You {@player.verb} {link_name(@map, link)}.\n" + reply + @position()

@@ -104,7 +104,6 @@ pub proof fn Verdict.larger_forest_is_whole(self, side: Int) {
   }
 
   @game.network.joined_is_one_piece(forest.union(@game.secured))
-  cases side
 }
 
 proof fn Verdict.decides_the_game(self) {
@@ -116,10 +115,6 @@ proof fn Verdict.decides_the_game(self) {
   } else {
     groups_have_deficit(@game, @groups, @shortfall)
     evidence.bottleneck_wins(@game, links_inside(@game, @groups))
-  }
-
-  prove if @game.winner() is some(winner) { @game.perfect_winner() == winner } by {
-    unfold @game.perfect_winner()
   }
 }
 

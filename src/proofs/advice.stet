@@ -176,7 +176,6 @@ proof fn new_link_helps_by_at_most_one(verdict: Verdict, new: Ends, improved: Ve
   kept_links_are_few(verdict)
   kept_links_are_few(improved)
   game.network.no_links_leave_every_piece(game.secured)
-  verdict.game.network.no_links_leave_every_piece(verdict.game.secured)
   Links.size_of_below(game.network.ends.size)
   improved.forests[0].union(improved.forests[1])
     .size_is_at_most(Links.below(game.network.ends.size))
@@ -195,7 +194,6 @@ proof fn original_forest_is_as_good(reduced: Game, game: Game, origins: [Int], f
   claim gaps(game, originals_of(forest, origins)) <= gaps(reduced, forest)
 
   originals = originals_of(forest, origins).union(game.secured)
-  game.network.spans_own_links(originals)
   prove every link, ends in reduced.network.ends {
     if forest.has(link) { game.network.connects(originals, ends.from, ends.to) }
   } by {
@@ -244,7 +242,6 @@ proof fn fewer_links_lose(verdict: Verdict) {
     now = game.network.links_between(verdict.groups).intersection(game.open())
     added = Links.below(game.network.ends.size).without(Links.below(network.ends.size))
     Links.size_of_below(network.ends.size)
-    Links.size_of_below(game.network.ends.size)
     Links.below(game.network.ends.size).size_adds_up(Links.below(network.ends.size), added)
     was.union(added).size_adds_up(was, added)
     now.size_is_at_most(was.union(added))

@@ -55,13 +55,6 @@ proof fn start_is_sound(game: Game, clusters: [Villages], piece_of: [Villages; m
   claim holds_paths(game, Links.empty(), [Links.empty(); max_villages])
 
   prove Links.empty().union(game.secured) == game.secured
-  prove every village: Village {
-    piece_of[village].has(village) == (village < game.network.village_count)
-  } by {
-    if village < game.network.village_count { game.network.has_a_group(clusters, village) }
-  }
-
-  unfold holds_pieces(game, Links.empty(), piece_of)
 }
 
 pub proof fn Forest.connects_what_it_spans(self, link: Link) {
@@ -74,8 +67,6 @@ pub proof fn Forest.connects_what_it_spans(self, link: Link) {
     @connects(ends) and every step: Link { @path(ends).has(step) == (step == link) }
   }
 
-  unfold holds_pieces(@game, @links, @piece_of)
-  unfold holds_paths(@game, @links, @to_root)
   @game.network.spans_own_links(@links.union(@game.secured))
 }
 
@@ -90,10 +81,8 @@ proof fn Forest.link_divides(self, rest: Links, step: Link) {
     }
   }
 
-  unfold holds_paths(@game, @links, @to_root)
   beyond = Villages.matching(village => @to_root[village].has(step))
   @game.network.stays_inside(rest, beyond)
-  prove every village: Village { beyond.has(village) == @to_root[village].has(step) }
 }
 
 // The forest needs only the path to connect two villages: its other links can go one by one.
@@ -107,7 +96,6 @@ pub proof fn Forest.path_is_enough(self, ends: Ends, kept: Links) {
   if kept.without(@path(ends)).lowest() is some(spare) {
     rest = kept.minus(spare)
     kept.size_is_one_more(rest, spare)
-    @connects_what_it_spans(spare)
     network.link_merges_pieces(rest.union(@game.secured), kept.union(@game.secured), spare)
     @link_divides(rest.union(@game.secured), spare)
     pair = network.ends[spare]

@@ -37,8 +37,6 @@ pub proof fn Links.size_adds_up(self, first: Links, second: Links) {
   claim @size() == first.size() + second.size()
 
   @size_counts_members()
-  first.size_counts_members()
-  second.size_counts_members()
   prove every end in 0..=max_links {
     @count_below(end) == first.count_below(end) + second.count_below(end)
   }

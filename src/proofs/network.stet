@@ -22,32 +22,16 @@ proof fn Network.reach_goes_both_ways(self, links: Links, from: Village, to: Vil
 pub proof fn Network.reach_finds_the_piece(self, links: Links, from: Village, to: Village) {
   claim @reach(from, links).has(to) == @connects(links, from, to)
 
-  unfold @first_in_piece(links, from)
-  unfold @first_in_piece(links, to)
   here = @reach(from, links)
-  there = @reach(to, links)
-  if here.has(to) {
-    @reach_goes_both_ways(links, from, to)
-    prove there.has(here.lowest()) and here.has(there.lowest())
-  } else {
-    if here.lowest() == there.lowest() {
-      @reach_goes_both_ways(links, to, there.lowest())
-      prove @reach(here.lowest(), links).has(to)
-    }
-  }
+  if here.has(to) { @reach_goes_both_ways(links, from, to) }
 }
 
 pub proof fn Network.first_is_in_piece(self, links: Links, village: Village) {
   claim @connects(links, village, @first_in_piece(links, village))
-
-  unfold @first_in_piece(links, village)
-  @reach_finds_the_piece(links, village, @first_in_piece(links, village))
 }
 
 proof fn Network.first_names_the_piece(self, links: Links) {
-  claim every village: Village { @connects(links, village, @first_in_piece(links, village)) } by {
-    @first_is_in_piece(links, village)
-  }
+  claim every village: Village { @connects(links, village, @first_in_piece(links, village)) }
 }
 
 pub proof fn Network.spans_own_links(self, links: Links) {
@@ -70,7 +54,6 @@ pub proof fn Network.stays_inside(self, links: Links, side: Villages) {
     }
   } by {
     @reach_finds_the_piece(links, from, to)
-    @reach_finds_the_piece(links, to, from)
   }
 }
 
@@ -111,15 +94,7 @@ pub proof fn Network.spanning_leaves_fewer_pieces(self, links: Links, others: Li
   }
 
   @connects_as_much(links, others)
-  prove every village: Village {
-    @first_in_piece(links, village) == @first_in_piece(links, @first_in_piece(others, village))
-  } by {
-    @first_is_in_piece(others, village)
-  }
-
   @compare_pieces_below(links, self, others, @village_count)
-  unfold @piece_count(links)
-  unfold @piece_count(others)
 }
 
 // Links connect as much as they did on another map that they were copied from.
@@ -144,10 +119,7 @@ pub proof fn Network.copies_connect(self, links: Links, source: Network, origina
     source.stays_inside(originals, Villages.matching(village => @connects(links, from, village)))
   }
 
-  source.first_names_the_piece(originals)
   @compare_pieces_below(links, source, originals, @village_count)
-  unfold @piece_count(links)
-  unfold source.piece_count(originals)
 }
 
 proof fn Network.compare_pieces_below(
@@ -188,7 +160,6 @@ pub proof fn Network.link_merges_pieces(self, fewer: Links, more: Links, extra: 
     @first_in_piece(more, village) == if first == max(near, far) { min(near, far) } else { first }
   } by {
     @spans_own_links(fewer)
-    @spans_own_links(more)
     @more_links_connect(fewer, more)
     own = @first_in_piece(fewer, village)
     partner = if own == near { far } else if own == far { near } else { own }
@@ -197,9 +168,6 @@ pub proof fn Network.link_merges_pieces(self, fewer: Links, more: Links, extra: 
     )
     @stays_inside(more, merged)
     @first_is_in_piece(more, village)
-    @first_is_in_piece(fewer, village)
-    @first_is_in_piece(fewer, @ends[extra].from)
-    @first_is_in_piece(fewer, @ends[extra].to)
     prove merged.has(@first_in_piece(more, village))
     prove @spans(more, extra)
   }
@@ -219,17 +187,10 @@ pub proof fn Network.count_with_one_more(self, fewer: Links, more: Links, extra:
     gone = max(@first_in_piece(fewer, pair.from), @first_in_piece(fewer, pair.to))
     @first_is_in_piece(fewer, pair.from)
     @first_is_in_piece(fewer, pair.to)
-    prove every village: Village {
-      (@first_in_piece(more, village) == village)
-        == (@first_in_piece(fewer, village) == village and village != gone)
-    }
 
     prove every end in 0..=max_villages {
       @pieces_below(more, end) == @pieces_below(fewer, end) - Int(gone < end)
     }
-
-    unfold @piece_count(more)
-    unfold @piece_count(fewer)
   }
 }
 
@@ -279,10 +240,7 @@ pub proof fn Network.joined_is_one_piece(self, links: Links) {
     @reach_finds_the_piece(links, 0, village)
   }
 
-  prove @is_joined_by(links) == every village in 0..@village_count { @connects(links, 0, village) }
-
   @one_piece_below(links, @village_count)
-  unfold @piece_count(links)
 }
 
 proof fn Network.one_piece_below(self, links: Links, end: Int) {
@@ -309,7 +267,7 @@ pub proof fn Network.has_a_group(self, groups: [Villages], village: Village) {
   claim any group in groups { group.has(village) }
   claim groups.count(group => group.has(village)) == 1
 
-  prove groups.count(group => group.has(village)) == 1
+  prove is_in_just_one(groups, village)
 
   count_range(groups, group => group.has(village))
 }
@@ -320,13 +278,6 @@ pub proof fn Network.groups_are_apart(self, groups: [Villages]) {
     every i in 0..j {
       every village: Village { not (groups[i].has(village) and groups[j].has(village)) }
     }
-  } by {
-    @has_a_group(groups, village)
-    count_join(groups[..j], groups[j..], group => group.has(village))
-    count_range(groups[..j], group => group.has(village))
-    count_range(groups[j..], group => group.has(village))
-    prove groups[..j][i].has(village) and groups[j..][0].has(village)
-    prove groups[..j] + groups[j..] == groups
   }
 }
 
@@ -335,13 +286,9 @@ pub proof fn Network.a_piece_for_each_group(self, groups: [Villages], links: Lin
   require @is_grouping(groups), links.is_apart_from(@links_between(groups))
   claim @piece_count(links) >= groups.size
 
-  prove every group in groups { @first_in_piece(links, group.lowest()) == group.lowest() } by {
-    @stays_inside(links, group)
-    @first_is_in_piece(links, group.lowest())
-  }
+  prove every group in groups { @first_in_piece(links, group.lowest()) == group.lowest() }
 
   @groups_below(groups, links, @village_count)
-  unfold @piece_count(links)
 }
 
 proof fn Network.groups_below(self, groups: [Villages], links: Links, end: Int) {

@@ -98,11 +98,8 @@ proof fn pushing_keeps_order(
 
   claim are_pushed_first(next, forest)
 
-  unfold are_pushed_first(search, forest)
   prove every other: Link {
     if next.found.has(other) and forest.links.has(other) { is_pushed_first(next, forest, other) }
-  } by {
-    cases unvisited.has(other)
   }
 }
 
@@ -175,9 +172,6 @@ proof fn swap_is_possible(
   claim is_pushed_first(search, before[1 - side], link) and before[1 - side].links.has(link)
   claim search.found.has(pusher) and not forests[1 - side].links.has(pusher)
   claim pushes(forests[1 - side], pusher, link)
-
-  unfold are_pushed_first(search, before[1 - side])
-  cases side
 }
 
 proof fn dead_ends_stay_full(
@@ -271,7 +265,6 @@ proof fn regroup(game: Game, forests: ForestPair, side: Int, between: Links) {
   prove every strong: Links {
     if are_full_among(game, forests, strong) { next.is_apart_from(strong) }
   } by {
-    prove between.is_apart_from(strong)
     network.more_links_connect(forests[side].intersection(strong).union(game.secured), usable)
   }
 }
@@ -299,7 +292,6 @@ proof fn count_links_between(game: Game, forests: ForestPair, between: Links, gr
   claim between.intersection(game.open()).size()
     == 2 * (group_count - 1) - gaps(game, forests[0]) - gaps(game, forests[1])
 
-  unfold are_largest(game, forests)
   removing_splits_pieces(game, forests[0], between)
   removing_splits_pieces(game, forests[1], between)
   between.intersection(game.open())
