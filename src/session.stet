@@ -69,6 +69,8 @@ pub fn Session.start(take map: VillageMap, player: Side, first: Side) -> (Sessio
 
 // Returns none once the game is over.
 pub fn Session.prompt(self) -> Text? {
+  claim (result is none) == (@has_quit or @verdict.game.winner() is not none)
+
   if @has_quit or @verdict.game.winner() is not none { return none }
   "\nWhich link will you {@player.verb}? "
 }
