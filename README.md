@@ -50,28 +50,52 @@ the map is only one link short, whoever moves first wins.
 Matroid partitioning (src/partition.stet) finds the trees or the groups, by swapping links between
 two forests. Sets of links and villages are bit masks, so a path in a tree takes one XOR, and a
 connectivity test takes one for each village. On maps of 64 villages and up to 256 links, `check` took
-about 1 ms, and a whole game of `watch` 2 to 5 ms.
+about 1 ms, and a whole game of `watch` about 2 ms.
 
-## What's proved, checked and tested
+## What's proved and tested
+A game is *won* for a side if it can win against every line of play. The proofs define that by trying
+every move (`Game.perfect_winner` in src/game.stet), with no mention of trees or groups.
+src/evidence.stet proves why those decide it, and src/proofs/ has the other lemmas.
+
 **Proved,** for every map and position:
-- A secured link is never cut, and a cut link never returns, whatever is typed.
-- A move changes just one link and passes the turn. Any open link can be played until the game is
-  won, and nothing else can.
-- The securer is declared the winner exactly when secured links join every village, and the cutter
-  exactly when the uncut links don't.
-- A line of a map that's refused changes nothing.
+- **The rules.** A secured link is never cut, and a cut link never returns, whatever is typed. A move
+  changes just one link and passes the turn. Any open link can be played until the game is over, and
+  nothing else can. The securer is the winner exactly when secured links join every village, and the
+  cutter exactly when the uncut links don't.
+- **Verdicts.** Every position gets one, and the side that it favors is the one that has a won game.
+  In a finished game, that's the winner.
+- **Evidence.** Each verdict has two spanning trees that share no link, or groups with too few links
+  between them. Given the trees, no single cut can split the map. Given the groups, there are no two
+  such trees. With just one link missing, the larger tree is whole and the other is in two halves.
+- **The computer never loses a won game,** on either side, whatever is typed. It always finds a move,
+  and whoever had a won game before that move still has. Hints come from the same function, and in
+  `watch` the favorite wins. If no slip was noted, a player who lost never had a won game.
+- **Suggestions.** With the new links added, the securer wins even if the cutter moves first. With any
+  fewer, wherever they went, the cutter does. This covers maps that stay within 256 links.
+- **The map.** A line that's refused changes nothing. One that's accepted adds just the villages and
+  links that it names, in order. The finished map has just those, and a game is played on the map
+  that it's given.
+- **What's typed in a game.** A refused move, `hint`, `why`, `map` and `help` change nothing, not even
+  the turn. A move that's accepted plays the link with that number, or one between those two villages,
+  for the player's own side. The computer then replies once, unless the game is over.
+- **No stops.** Finding a verdict, a move or suggestions always ends, and never panics. In the rest of
+  the program's own code, no index or contract can fail, and only a counter could overflow.
 
-**Checked on every call.** It's proved that these checks can't be skipped. If one failed, the program
-would stop with an error rather than give a wrong answer.
-- Each verdict has two spanning trees that share no link, or groups with too few links between them.
-  Given the trees, it's proved that no single cut can split the map.
-- If the verdict favors the computer before its move, it still does afterward. So it does for a hint.
+None of these rests on a check at run time. They assume that Stet's libraries keep their own claims,
+that comparing two names (`unicode.name_key`) returns, and that memory doesn't run out.
 
-**Only tested:**
-- That those checks always pass, and that the side a verdict favors really wins. Both are compared
-  with a search of every line of play, on every map of 3 villages with up to three links between any
-  two, 4 with up to two, and 5 with up to one. On each, the computer wins every won game against every
-  reply. Larger maps get random games.
-- That the suggested links change the winner, and that no fewer would.
-- Reading maps and moves, passing turns between you and the computer, drawing, and putting the
-  winner and the evidence into words.
+**Where the proofs stop.** They begin once a line has been split into names or read as a number, and
+end at the values that are to be printed. The rest is **only tested:**
+- Passing a file's or a terminal's lines to the map, splitting a line into names, and which names
+  count as the same. So is that a good line, or a good way of naming a move, is understood at all.
+- All that's printed. Tests read it back on random maps, on the largest ones, and at every turn of
+  random games. They check the trees, groups, winners, drawings, hints, endings and lessons against a
+  plain version of the rules that shares no code with the program.
+- What `suggest` adds to its list: that all but one of the links win for a securer who moves first,
+  that another link between the groups would do, and which links a full map can drop.
+- That the computer takes a win in one move, and which of several good moves or links it prefers.
+- The command line, the exit codes and the speed.
+
+In case the proofs' idea of a won game is itself wrong, the verdicts are also compared with a separate
+search of every line of play: on every map of 3 villages with up to three links between any two, 4
+with up to two, and 5 with up to one, and on twelve close maps of 6 and 7.
