@@ -183,3 +183,11 @@ test "a map and its moves can come down one pipe" with scenarios {
       .ends_with("You win!\n")
   })
 }
+
+test "two files that each start with a byte-order mark can be joined into one map" with scenarios {
+  joined = "\u{feff}Ash - Birch\r\n".repeat(2)
+  scenarios.run(main, autostart: false, files: [("joined", joined)], () => {
+    expect run_command("check joined").stdout.starts_with("2 villages, 2 links")
+    expect run_command("check", input: joined).stdout.starts_with("2 villages, 2 links")
+  })
+}

@@ -22,6 +22,12 @@ test "a village is the same however its name is typed, and a repeated link count
   expect map.find("beja") == 1 and map.find("Evora") is none
 }
 
+test "an invisible character doesn't make a second village" {
+  pasted = each("Ash\u{200b}", "A\u{ad}sh", "\u{2060} Ash")
+  expect links_in(read("Ash - Birch\n{pasted} - Birch")) == ["Ash/Birch", "Ash/Birch"]
+  expect read("Ash - \u{200b}") fails :too_few_villages
+}
+
 test "a mistake is refused" {
   expect read("Ash Birch") fails :no_dash
   expect read("Ash-Birch") fails :no_dash
