@@ -1,4 +1,6 @@
 // These tests run the real main on a simulated machine.
+import random
+import unicode
 import server/scenarios { CommandResult, becomes_true, run_command, start_command }
 import ./model
 import ./printed as output
@@ -189,5 +191,51 @@ test "two files that each start with a byte-order mark can be joined into one ma
   scenarios.run(main, autostart: false, files: [("joined", joined)], () => {
     expect run_command("check joined").stdout.starts_with("2 villages, 2 links")
     expect run_command("check", input: joined).stdout.starts_with("2 villages, 2 links")
+  })
+}
+
+// Scatters characters that don't show through the text. Marks that change the direction of text
+// aren't among them, since those do change how a line looks.
+fn with_invisibles(edit rng: random.Rng, text: Str) -> Text {
+  bounds = unicode.property_ranges("Default_Ignorable_Code_Point") else never
+  ranges = bounds.chunks(2).list()
+  var scattered = ""
+  for c in text.chars {
+    while rng.below(4) == 0 {
+      range = ranges[rng.below(ranges.size)]
+      invisible = Char.of(u32(rng.between(range[0], range[1]))) else never
+      if not invisible.is_unsafe_to_print() { scattered.push_char(invisible) }
+    }
+
+    scattered.push_char(c)
+  }
+
+  scattered
+}
+
+// The words that someone would see, wherever the lines were wrapped.
+fn words_seen(text: Str) -> List<Text> {
+  var seen = ""
+  for c in text.chars {
+    if not unicode.is_default_ignorable(c) { seen.push_char(c) }
+  }
+
+  seen.words().map(word => "{word}")
+}
+
+test "maps and named moves that look the same give the same game" (seed: u64) with scenarios {
+  var rng = random.new(seed)
+  plan = model.random_plan(seed, 6, 256)
+  map = "# A comment - not a link\n \n  {output.map_text(plan)} \n".replace("v", "Old v")
+  moves = plan.pairs.map(pair => "{output.pair_text(pair)}\n").join("").replace("v", "old v")
+  pasted_map = with_invisibles(edit rng, map)
+  pasted_moves = with_invisibles(edit rng, moves)
+  scenarios.run(main, autostart: false, files: [("plain", map), ("pasted", pasted_map)], () => {
+    plain = run_command("play plain", input: moves)
+    from_file = run_command("play pasted", input: pasted_moves)
+    from_pipe = run_command("play", input: "{pasted_map}done\n{pasted_moves}")
+    for result in [plain, from_file, from_pipe] {
+      expect result.stderr == "" and words_seen(result.stdout) == words_seen(plain.stdout)
+    }
   })
 }
