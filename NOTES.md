@@ -21,8 +21,9 @@
 - Names that differ only in capitals, in spacing or in how an accent was typed are one village, which
   is shown as it was first written. A name can't contain # or a control character, though a tab
   counts as a space. So a file whose lines end in a lone CR is refused.
-- An invisible character that's pasted into a name, such as a zero-width space, makes it a different
-  village.
+- Invisible characters, such as a zero-width space, a soft hyphen or a byte-order mark, make no
+  difference to a name, a dash or a comment. A mark that changes the direction of text counts as a
+  control character.
 - The dash needs a space on each side, so Saint-Denis is one name. An en or em dash works too.
 - A link from a village to itself is refused, and so is a map with fewer than two villages.
 - A bad line that's typed at a terminal can be retyped. In a file or a pipe, it stops the command.

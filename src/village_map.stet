@@ -22,7 +22,6 @@ pub spec fn VillageMap.is_played_in(self, game: Game) -> Bool {
   identical(game.network, Frozen.of(@network))
 }
 
-// Capitals don't matter, and nor does how an accent was typed.
 pub fn VillageMap.find(self, name: Str) -> Village? {
   claim every village in 0..@names.size {
     (result == village) == is_same_name(@names[village], name)
@@ -81,7 +80,8 @@ pub fn Draft.add_line(edit self, line: [u8]) {
 // have no link, as in "Dale -". A blank line has no names, and nor does one that starts with #.
 fn names_on(line: [u8]) -> List<Text> {
   text = unicode.trim(line.utf8() else fail Mistake.not_utf8)
-  if text.is_empty() or text.starts_with("#") { return [] }
+  seen: Text = unicode.trim(visible(text))
+  if seen.is_empty() or seen.starts_with("#") { return [] }
 
   // This looks at the whole line, since splitting it would take a lone CR for a space.
   if text.chars.any(c => c == '#' or (c != '\t' and c.is_unsafe_to_print())) {
@@ -109,7 +109,21 @@ pub fn Draft.finish(self) -> VillageMap {
 
 // Splits the text at each dash that stands alone, so that a name can have spaces and hyphens.
 pub fn split_names(text: Str) -> List<Text> {
-  unicode.words(text).split_where(word => word is "-" | "–" | "—").map(words => words.join(" "))
+  unicode.words(text)
+    .filter(word => not visible(word).is_empty())
+    .split_where(word => visible(word) is "-" | "–" | "—")
+    .map(words => words.join(" "))
+}
+
+// Leaves out what doesn't show, such as a zero-width space or a byte-order mark. A name is still
+// stored with them, since a joiner can change how the letters beside it are drawn.
+fn visible(text: Str) -> Text {
+  var seen = ""
+  for c in text.chars {
+    if not unicode.is_default_ignorable(c) { seen.push_char(c) }
+  }
+
+  seen
 }
 
 fn Draft.with_chain(self, names: [Text]) -> Draft {
@@ -159,10 +173,11 @@ fn find_name(names: [Text], name: Str) -> Village? {
     every known in names { not is_same_name(known, name) }
   }
 
-  key = unicode.name_key(name)
-  Village(try names.find_where(known => unicode.name_key(known) == key))
+  key = key_of(name)
+  Village(try names.find_where(known => key_of(known) == key))
 }
 
-spec fn is_same_name(one: Str, other: Str) -> Bool {
-  unicode.name_key(one) == unicode.name_key(other)
-}
+// Capitals and invisible characters don't matter, and nor does how an accent was typed.
+fn key_of(name: Str) -> Text { unicode.name_key(visible(name)) }
+
+spec fn is_same_name(one: Str, other: Str) -> Bool { key_of(one) == key_of(other) }

@@ -28,6 +28,11 @@ test "an invisible character doesn't make a second village" {
   expect read("Ash - \u{200b}") fails :too_few_villages
 }
 
+test "a name keeps the joiner that its spelling needs" {
+  name = "خرم\u{200c}آباد"
+  expect read("{name} - Ash").names[0] == name
+}
+
 test "a mistake is refused" {
   expect read("Ash Birch") fails :no_dash
   expect read("Ash-Birch") fails :no_dash
