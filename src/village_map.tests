@@ -51,6 +51,10 @@ test "lines that end in something other than LF aren't run together into one cha
   expect links_in(read("Upper\tMill\t-\tDale")) == ["Upper Mill/Dale"]
 }
 
+test "a comment that ends in a lone CR doesn't swallow the links after it" {
+  expect read("Ash - Birch - Ash\n# The east bank\rBirch - Cedar\r") fails _
+}
+
 test "the limits are exact" {
   chain = List.filled_by(64, i => "v{i}").join(" - ")
   expect read(chain).names.size == 64
