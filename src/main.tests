@@ -239,3 +239,29 @@ test "maps and named moves that look the same give the same game" (seed: u64) wi
     }
   })
 }
+
+const odd_endings: List<Text> = ["\r", "\u{b}", "\u{c}", "\u{85}", "\u{2028}", "\u{2029}"]
+
+test "however a line ends, the map is read whole or else refused" (seed: u64) with scenarios {
+  var rng = random.new(seed)
+  plan = model.random_plan(seed, 6, 256)
+  var lines = List<Text>()
+  for line in output.map_text(plan).lines() {
+    lines.append([["", " ", "# A comment", " #"][rng.below(4)], "{line}"])
+  }
+
+  // Just one ending is odd, so that the refusal of another can't hide a line that's lost.
+  var text = ""
+  odd_at = rng.below(lines.size)
+  for at, line in lines {
+    text.add(line + if at == odd_at { odd_endings[rng.below(odd_endings.size)] } else { "\n" })
+  }
+
+  scenarios.run(main, autostart: false, files: [("odd", text)], () => {
+    whole = run_command("show", input: output.map_text(plan))
+    for result in [run_command("show odd"), run_command("show", input: text)] {
+      expect result == whole
+        or (result.exit_code == 1 and result.stderr.starts_with("village: line {odd_at + 1}: "))
+    }
+  })
+}
