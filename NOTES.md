@@ -20,7 +20,9 @@
 ## Other rules
 - Names that differ only in capitals, in spacing or in how an accent was typed are one village, which
   is shown as it was first written. A name can't contain # or a control character, though a tab
-  counts as a space. So a file whose lines end in a lone CR is refused.
+  counts as a space.
+- Lines end in LF or CR LF. A line that has another kind of break inside it, such as a lone CR, is
+  refused, even if it's a comment.
 - Invisible characters, such as a zero-width space, a soft hyphen or a byte-order mark, make no
   difference to a name, a dash or a comment. A mark that changes the direction of text counts as a
   control character.

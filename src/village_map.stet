@@ -6,6 +6,7 @@ import ./network { Ends, Network }
 
 pub table Mistake   | message: Text {
   not_utf8          | "the line isn't UTF-8 text"
+  odd_line_ending   | "a line has to end in LF or CR LF"
   bad_character     | "a name can't contain # or a control character"
   no_dash           | "write a link as Ash - Birch, with a space on each side of the dash"
   missing_name      | "a link needs a village on each side of the dash"
@@ -80,10 +81,14 @@ pub fn Draft.add_line(edit self, line: [u8]) {
 // have no link, as in "Dale -". A blank line has no names, and nor does one that starts with #.
 fn names_on(line: [u8]) -> List<Text> {
   text = unicode.trim(line.utf8() else fail Mistake.not_utf8)
+
+  // What follows a line break would be lost in a comment, or run into the name before it.
+  if text.chars.any(c => c is '\u{a}'..='\u{d}' | '\u{85}' | '\u{2028}' | '\u{2029}') {
+    fail Mistake.odd_line_ending
+  }
+
   seen: Text = unicode.trim(visible(text))
   if seen.is_empty() or seen.starts_with("#") { return [] }
-
-  // This looks at the whole line, since splitting it would take a lone CR for a space.
   if text.chars.any(c => c == '#' or (c != '\t' and c.is_unsafe_to_print())) {
     fail Mistake.bad_character
   }

@@ -47,12 +47,12 @@ test "a mistake is refused" {
 
 test "lines that end in something other than LF aren't run together into one chain" {
   ending = each("\r", "\u{b}", "\u{c}", "\u{85}", "\u{2028}", "\u{2029}")
-  expect read("Ash - Birch{ending}Cedar - Dale") fails :bad_character
+  expect read("Ash - Birch{ending}Cedar - Dale") fails :odd_line_ending
   expect links_in(read("Upper\tMill\t-\tDale")) == ["Upper Mill/Dale"]
 }
 
 test "a comment that ends in a lone CR doesn't swallow the links after it" {
-  expect read("Ash - Birch - Ash\n# The east bank\rBirch - Cedar\r") fails _
+  expect read("Ash - Birch - Ash\n# The east bank\rBirch - Cedar\r") fails :odd_line_ending
 }
 
 test "the limits are exact" {
