@@ -60,6 +60,11 @@ test "a move that can't be made is explained, and costs no turn" {
   expect session == before
 }
 
+test "a move that's typed as Ash-Birch is told what's wrong with it" {
+  var (session, _) = start(triangle, :cutter, :cutter)
+  expect session.answer("Ash-Birch").contains("a space on each side")
+}
+
 test "naming two villages takes one of their links that's still open" {
   var (session, opening) = start("a - b - a - b", :securer, :cutter)
   expect opening.contains("The computer cuts link 1 ")
