@@ -65,6 +65,13 @@ test "a move that's typed as Ash-Birch is told what's wrong with it" {
   expect session.answer("Ash-Birch").contains("a space on each side")
 }
 
+test "any try at naming a link either plays it, or is told how to write it" {
+  var (session, _) = start(triangle, :cutter, :cutter)
+  between = each("", " ") + each("-", "–", "—", "−", "--", ",", "to", "") + each("", " ")
+  reply = session.answer(each("Ash", "") + between + each("Birch", ""))
+  expect reply.starts_with("You cut link 1 ") or reply.contains("a space on each side")
+}
+
 test "naming two villages takes one of their links that's still open" {
   var (session, opening) = start("a - b - a - b", :securer, :cutter)
   expect opening.contains("The computer cuts link 1 ")
