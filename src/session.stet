@@ -114,7 +114,8 @@ fn Session.outlook(self) -> Text {
 }
 
 fn help() -> Text {
-  "Type a link's number, or its villages with a dash between them. Or type:\n"
+  "Type a link's number, or its villages with a dash between them. The dash needs\n"
+    + "a space on each side. Or type:\n"
     + Request.all.map(request => "  {request.name.pad_end(6)}{request.purpose}\n").join("")
 }
 
@@ -154,6 +155,7 @@ fn Session.find_link(self, typed: Str) -> Link {
   }
 
   [first, second] = village_map.split_names(typed) else fail Misunderstood.not_a_move
+  if first.is_empty() or second.is_empty() { fail Misunderstood.not_a_move }
   from = @map.find(first) else fail Misunderstood.unknown_village(first)
   to = @map.find(second) else fail Misunderstood.unknown_village(second)
   links = @map.network.links_joining(from, to)
