@@ -5,6 +5,14 @@
   64 villages and 256 links, which is twice the links that 64 villages need. A larger one is refused.
 - **Do two links between the same villages count as two?** They do here, as a second cable would.
   So two villages joined twice are safe, and a line that's typed twice by mistake isn't noticed.
+- **Should a file be refused if it has links after `done`?** They're ignored with no warning, as a
+  pipe needs for its moves. So suggested links that are added below `done` change nothing.
+- **Should a half-spaced dash in a chain be refused?** `Ash - Birch -Cedar - Ash` is read as two
+  villages, one called "Birch -Cedar", and is called safe, which the triangle isn't. The same goes
+  for `--` or a minus sign. Refusing those would also refuse a name like "Ober- und Unterdorf".
+- **Should names that are nearly the same get a warning?** St Mary's with a straight and a curly
+  apostrophe are two villages, as are İzmir and izmir, or a name and its misspelling. Merging such
+  names could merge real villages, so only the count and the drawing show the slip.
 
 ## Rules that must always hold
 1. A secured link is never cut, and a cut link never returns.
@@ -19,8 +27,9 @@
 
 ## Other rules
 - Names that differ only in capitals, in spacing or in how an accent was typed are one village, which
-  is shown as it was first written. A name can't contain # or a control character, though a tab
-  counts as a space.
+  is shown as it was first written. Turkish İ and ı are the exception, and don't match i and I.
+- A name can't contain # or a control character, though a tab counts as a space. It can contain a
+  comma, and then looks like two names in a list of groups.
 - Lines end in LF or CR LF. A line that has another kind of break inside it, such as a lone CR, is
   refused, even if it's a comment.
 - Invisible characters, such as a zero-width space, a soft hyphen or a byte-order mark, make no
