@@ -68,8 +68,8 @@ src/evidence.stet proves why those decide it, and src/proofs/ has the other lemm
   between them. Given the trees, no single cut can split the map. Given the groups, there are no two
   such trees. With just one link missing, the larger tree is whole and the other is in two halves.
 - **The computer never loses a won game,** on either side, whatever is typed. It always finds a move,
-  and whoever had a won game before that move still has. Hints come from the same function, and in
-  `watch` the favorite wins. If no slip was noted, a player who lost never had a won game.
+  and whoever had a won game before that move still has. In `watch`, the favorite wins. If no slip
+  was noted, a player who lost never had a won game.
 - **Suggestions.** With the new links added, the securer wins even if the cutter moves first. With any
   fewer, wherever they went, the cutter does. This covers maps that stay within 256 links.
 - **The map.** A line that's refused changes nothing. One that's accepted adds just the villages and
@@ -82,12 +82,14 @@ src/evidence.stet proves why those decide it, and src/proofs/ has the other lemm
   the program's own code, no index or contract can fail, and only a counter could overflow.
 
 None of these rests on a check at run time. They assume that Stet's libraries keep their own claims,
-that comparing two names (`unicode.name_key`) returns, and that memory doesn't run out.
+that comparing two names returns, and that memory doesn't run out.
 
 **Where the proofs stop.** They begin once a line has been split into names or read as a number, and
 end at the values that are to be printed. The rest is **only tested:**
 - Passing a file's or a terminal's lines to the map, splitting a line into names, and which names
   count as the same. So is that a good line, or a good way of naming a move, is understood at all.
+- That `check`, `suggest`, `hint` and `why` ask the proved code about the right position, and pass on
+  its answer. So it's only tested that following the hints wins a won game.
 - All that's printed. Tests read it back on random maps, on the largest ones, and at every turn of
   random games. They check the trees, groups, winners, drawings, hints, endings and lessons against a
   plain version of the rules that shares no code with the program.
