@@ -265,3 +265,25 @@ test "however a line ends, the map is read whole or else refused" (seed: u64) wi
     }
   })
 }
+
+const stray_dash = "a link needs one dash with a space on each side, and no other word can begin "
+  + "or end with a dash"
+
+fn refused(line_number: Int, reason: Str) -> CommandResult {
+  CommandResult { exit_code: 1, stderr: "village: line {line_number}: {reason}\n" }
+}
+
+// Runs a command on a file that holds this map.
+fn run_on_file(command: Str, map: [u8]) -> CommandResult {
+  scenarios.write_file("map.txt", map)
+  run_command("{command} map.txt")
+}
+
+test "a slip in a dash doesn't turn a triangle into two villages" with scenarios {
+  slip = each("Birch -Cedar", "Birch- Cedar", "Birch -- Cedar", "Birch − Cedar")
+  with_maps(() => {
+    expect run_on_file("check", "Ash - {slip} - Ash\n") == refused(1, stray_dash)
+    expect run_command("suggest", input: "Ash - Birch\nDale - {slip} - Ash\n")
+      == refused(2, stray_dash)
+  })
+}
