@@ -287,3 +287,44 @@ test "a slip in a dash doesn't turn a triangle into two villages" with scenarios
       == refused(2, stray_dash)
   })
 }
+
+const no_dash = "write a link as Ash - Birch, with a space on each side of the dash"
+const separators: List<Text> = ["-", "–", "—"]
+const dashes: List<Text> = ["-", "–", "—", "−"]
+
+fn pick(edit rng: random.Rng, choices: [Text]) -> Text { choices[rng.below(choices.size)] }
+
+// The names in a drawing of a map that has no moves yet.
+fn names_drawn(drawing: Str) -> List<Text> {
+  output.paragraphs(drawing)[0].lines()[1..].map(row => {
+    words_seen(row).filter(word => word is not "○" | "·" | "│").join(" ")
+  })
+}
+
+test "a dash may be inside a word of a name, but not at either end" (seed: u64) with scenarios {
+  var rng = random.new(seed)
+  (dash, other) = (pick(edit rng, dashes), pick(edit rng, dashes))
+  fine = ["Mill", "Saint{dash}Denis", "a{dash}{other}é"]
+  stray = ["{dash}Mill", "Mill{dash}", "{dash}é{other}", "{dash}{other}", "−"]
+
+  // One word of one name is tried, which may be the whole name. A single name has no separator.
+  var names = List.filled_by(1 + rng.below(4), village => "v{village}")
+  tried_at = rng.below(names.size)
+  before = pick(edit rng, ["", "Old ", "Old\t", "Old\u{a0}"])
+  after = pick(edit rng, ["", " End"])
+  separator = pick(edit rng, separators)
+  with_maps(() => {
+    for word in fine[..] + stray {
+      names[tried_at] = before + word + after
+      map = with_invisibles(edit rng, "# {word} -- {dash}\n" + names.join(" {separator} "))
+      result = run_on_file("show", map)
+      if names.size == 1 {
+        expect result == refused(2, no_dash)
+      } else if stray.has(word) {
+        expect result == refused(2, stray_dash)
+      } else {
+        expect names_drawn(result.stdout) == names.map(name => unicode.words(name).join(" "))
+      }
+    }
+  })
+}

@@ -18,6 +18,7 @@ pub table Mistake   | message: Text {
 
 pub type VillageMap { pub readonly names: List<Text>, pub readonly network: Network }
   claim @names.size == @network.village_count and are_distinct(@names)
+  claim every name in @names { not has_stray_dash(name) }
 
 pub spec fn VillageMap.is_played_in(self, game: Game) -> Bool {
   identical(game.network, Frozen.of(@network))
@@ -37,6 +38,7 @@ pub fn VillageMap.find(self, name: Str) -> Village? {
 pub type Draft { names: List<Text>, links: List<Ends> }
   claim @names.size <= max_villages and @links.size <= max_links and are_distinct(@names)
   claim every ends in @links { ends.from < @names.size and ends.to < @names.size }
+  claim every name in @names { not has_stray_dash(name) }
 
 spec fn are_distinct(names: [Text]) -> Bool {
   every j in 0..names.size {
@@ -118,6 +120,14 @@ pub fn split_names(text: Str) -> List<Text> {
     .filter(word => not visible(word).is_empty())
     .split_where(word => visible(word) is "-" | "–" | "—")
     .map(words => words.join(" "))
+}
+
+// A word that begins or ends with a dash is likely a link that was mistyped, as in "Birch -Cedar".
+// Taking it for part of a name would merge two villages.
+fn has_stray_dash(name: Str) -> Bool {
+  unicode.words(visible(name)).any(word => {
+    ["-", "–", "—", "−"].any(dash => word.starts_with(dash) or word.ends_with(dash))
+  })
 }
 
 // Leaves out what doesn't show, such as a zero-width space or a byte-order mark. A name is still
