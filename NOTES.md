@@ -7,9 +7,6 @@
   So two villages joined twice are safe, and a line that's typed twice by mistake isn't noticed.
 - **Should a file be refused if it has links after `done`?** They're ignored with no warning, as a
   pipe needs for its moves. So suggested links that are added below `done` change nothing.
-- **Should a half-spaced dash in a chain be refused?** `Ash - Birch -Cedar - Ash` is read as two
-  villages, one called "Birch -Cedar", and is called safe, which the triangle isn't. The same goes
-  for `--` or a minus sign. Refusing those would also refuse a name like "Ober- und Unterdorf".
 - **Should names that are nearly the same get a warning?** St Mary's with a straight and a curly
   apostrophe are two villages, as are İzmir and izmir, or a name and its misspelling. Merging such
   names could merge real villages, so only the count and the drawing show the slip.
@@ -24,6 +21,7 @@
 5. The new links that it suggests really change the winner, and no fewer would.
 6. The map that's played is the one I entered. A line or a move that can't be understood is refused
    with the reason, and changes nothing.
+7. No word of a village's name begins or ends with a dash, which is any of `-`, `–`, `—` and `−`.
 
 ## Other rules
 - Names that differ only in capitals, in spacing or in how an accent was typed are one village, which
@@ -35,7 +33,8 @@
 - Invisible characters, such as a zero-width space, a soft hyphen or a byte-order mark, make no
   difference to a name, a dash or a comment. A mark that changes the direction of text counts as a
   control character.
-- The dash needs a space on each side, so Saint-Denis is one name. An en or em dash works too.
+- A line with a stray dash is refused for that, unless it has no separator, or has a character that
+  no name can contain. Then it gets that reason.
 - A link from a village to itself is refused, and so is a map with fewer than two villages.
 - A bad line that's typed at a terminal can be retyped. In a file or a pipe, it stops the command.
 - A map that starts in pieces is a win for the cutter, with no moves.

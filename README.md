@@ -25,6 +25,12 @@ It ends at the end of the input, or at a line that says `done`.
     # A village that has no link yet:
     Tor -
 
+Villages are separated by one `-`, `–` or `—` with a space on each side. That brings two limits:
+- No other word can begin or end with one of those, or with a minus sign (`−`), except in a comment.
+  So `Ash - Birch -Cedar` is refused, and "Ober- und Unterdorf" has to be written
+  "Ober-und Unterdorf".
+- A dash inside a word is part of the name, as in Saint-Denis. So `Birch-Cedar` is one village.
+
 Each village is drawn as a row, and each link as a numbered column. Here link 3 joins Ash to Cedar:
 
            1  2  3  4  5
@@ -74,7 +80,8 @@ src/evidence.stet proves why those decide it, and src/proofs/ has the other lemm
   fewer, wherever they went, the cutter does. This covers maps that stay within 256 links.
 - **The map.** A line that's refused changes nothing. One that's accepted adds just the villages and
   links that it names, in order. The finished map has just those, and a game is played on the map
-  that it's given.
+  that it's given. Every name in a map has passed the check for a word that begins or ends with a
+  dash. That the check finds each such word is only tested.
 - **What's typed in a game.** A refused move, `hint`, `why`, `map` and `help` change nothing, not even
   the turn. A move that's accepted plays the link with that number, or one between those two villages,
   for the player's own side. The computer then replies once, unless the game is over.

@@ -4,11 +4,15 @@ import ./game { Game }
 import ./masks { Village, max_links, max_villages }
 import ./network { Ends, Network }
 
+const stray_dash_message = "a link needs one dash with a space on each side, and no other word can "
+  + "begin or end with a dash"
+
 pub table Mistake   | message: Text {
   not_utf8          | "the line isn't UTF-8 text"
   odd_line_ending   | "a line has to end in LF or CR LF"
   bad_character     | "a name can't contain # or a control character"
   no_dash           | "write a link as Ash - Birch, with a space on each side of the dash"
+  stray_dash        | stray_dash_message
   missing_name      | "a link needs a village on each side of the dash"
   link_to_itself    | "a link can't join a village to itself"
   too_many_villages | "a map can have at most {max_villages} villages"
@@ -97,6 +101,7 @@ fn names_on(line: [u8]) -> List<Text> {
 
   var names = split_names(text)
   if names.size == 1 { fail Mistake.no_dash }
+  if names.any(name => has_stray_dash(name)) { fail Mistake.stray_dash }
   if names is [_, ""] { names.truncate(1) }
   if names.has("") { fail Mistake.missing_name }
   names
@@ -142,6 +147,7 @@ fn visible(text: Str) -> Text {
 }
 
 fn Draft.with_chain(self, names: [Text]) -> Draft {
+  proved require every name in names { not has_stray_dash(name) }
   claim if succeeds { result.adds_chain(self, names) }
 
   var draft = copy self, previous: Village? = none
@@ -167,6 +173,7 @@ fn Draft.with_chain(self, names: [Text]) -> Draft {
 }
 
 fn Draft.find_or_add(edit self, name: Str) -> Village {
+  proved require not has_stray_dash(name)
   claim @links == old @links
   claim @names == old @names
     or (@names.size == old @names.size + 1

@@ -35,7 +35,8 @@ test "a name keeps the joiner that its spelling needs" {
 
 test "a mistake is refused" {
   expect read("Ash Birch") fails :no_dash
-  expect read("Ash-Birch") fails :no_dash
+  expect read(each("Ash-Birch", "Ash -Birch", "Ash − Birch")) fails :no_dash
+  expect read(each("Ash- -", "Ober- und Unterdorf - Ash", "- Ash -Birch")) fails :stray_dash
   expect read(each("-", "- Ash", "Ash - Birch -", "Ash - - Birch")) fails :missing_name
   expect read("Ash - ASH") fails :link_to_itself
   expect read(each("Ash - Birch # fibre", "Ash - \u{1b}[2J")) fails :bad_character
