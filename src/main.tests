@@ -328,3 +328,23 @@ test "a dash may be inside a word of a name, but not at either end" (seed: u64) 
     }
   })
 }
+
+const after_done = "only comments can follow done"
+
+test "links below done are refused, and comments aren't" with scenarios {
+  with_maps(() => {
+    expect run_on_file("check", "Ash - Birch - Ash\ndone\n\n# East\nBirch - Cedar\n")
+      == refused(5, after_done)
+    expect run_command("watch", input: "Ash - Birch - Ash\nDONE\nBirch - Cedar\n")
+      == refused(3, after_done)
+
+    map = "# -- east -> west --\nSaint-Denis - Ober-und Unterdorf\ndone\n\n# the end\n"
+    expect run_on_file("show", map) == printed("""
+                          1
+      Saint-Denis         ○
+      Ober-und Unterdorf  ○
+
+      ○ open   ● secured   × cut
+      """)
+  })
+}
