@@ -348,3 +348,58 @@ test "links below done are refused, and comments aren't" with scenarios {
       """)
   })
 }
+
+const commands: List<Text> = ["check", "suggest", "show", "watch", "play"]
+
+// A line of a map, written knowing what it is, so that no test has to parse it.
+type Line = remark(Text) | done(Text) | villages(Text) | bad(text: Text, reason: Text)
+
+fn random_line(edit rng: random.Rng) -> Line {
+  name = "v{rng.below(4)}"
+  match rng.below(10) {
+    0..=2 => :remark(pick(edit rng, ["", " \t", "\u{200b}", "# done", " \u{feff}#Ash - -Birch"]))
+    3 | 4 => :done(pick(edit rng, ["done", "DONE", " Done\t"]))
+    5..=8 => :villages(pick(edit rng, ["Ash - {name}", "{name} - Birch - Ash", "{name} -"]))
+    else => match rng.below(4) {
+      0 => :bad("Ash {name}", no_dash)
+      1 => :bad("Ash - Birch -{name}", stray_dash)
+      2 => :bad("# East\rAsh - {name}", "a line has to end in LF or CR LF")
+      else => :bad("{name} - {name}", "a link can't join a village to itself")
+    }
+  }
+}
+
+fn Line.written(self) -> Text {
+  match self {
+    :remark(text) | :done(text) | :villages(text) | :bad(text, _) => text
+  }
+}
+
+// The first line that's wrong is refused. If none is, the command has to answer as it does for a
+// map of just the lines that name villages.
+fn expected_for(command: Str, lines: [Line]) -> CommandResult {
+  for at, line in lines {
+    is_below_done = lines[..at].any(earlier => earlier is :done(_))
+    if is_below_done and line is not :remark(_) { return refused(at + 1, after_done) }
+    if line is :bad(_, reason) { return refused(at + 1, reason) }
+  }
+
+  run_on_file(command, text_of(lines.filter(line => line is :villages(_))))
+}
+
+fn text_of(lines: [Line]) -> Text { lines.map(line => line.written()).join("\n") }
+
+test "no line of a file or a pipe is dropped in silence" (seed: u64) with scenarios {
+  var rng = random.new(seed)
+  lines = List.filled_by(1 + rng.below(8), _ => random_line(edit rng))
+  text = text_of(lines) + pick(edit rng, ["", "\n", "\r\n"])
+  with_maps(() => {
+    for command in commands {
+      expected = expected_for(command, lines)
+      expect run_on_file(command, text) == expected
+
+      // With no FILE, `play` takes what's below done as moves.
+      if command != "play" { expect run_command(command, input: text) == expected }
+    }
+  })
+}
