@@ -5,8 +5,6 @@
   64 villages and 256 links, which is twice the links that 64 villages need. A larger one is refused.
 - **Do two links between the same villages count as two?** They do here, as a second cable would.
   So two villages joined twice are safe, and a line that's typed twice by mistake isn't noticed.
-- **Should a file be refused if it has links after `done`?** They're ignored with no warning, as a
-  pipe needs for its moves. So suggested links that are added below `done` change nothing.
 - **Should names that are nearly the same get a warning?** St Mary's with a straight and a curly
   apostrophe are two villages, as are İzmir and izmir, or a name and its misspelling. Merging such
   names could merge real villages, so only the count and the drawing show the slip.
@@ -22,6 +20,8 @@
 6. The map that's played is the one I entered. A line or a move that can't be understood is refused
    with the reason, and changes nothing.
 7. No word of a village's name begins or ends with a dash, which is any of `-`, `–`, `—` and `−`.
+8. No line of my map is dropped in silence: it's a blank, a comment or `done`, or it's in the map, or
+   it's refused with the reason.
 
 ## Other rules
 - Names that differ only in capitals, in spacing or in how an accent was typed are one village, which
@@ -37,6 +37,8 @@
   no name can contain. Then it gets that reason.
 - A link from a village to itself is refused, and so is a map with fewer than two villages.
 - A bad line that's typed at a terminal can be retyped. In a file or a pipe, it stops the command.
+- Below `done`, the reason is always "only comments can follow done". That goes for a second `done`,
+  and for a comment that would be refused anywhere, because it isn't UTF-8 or has a break inside it.
 - A map that starts in pieces is a win for the cutter, with no moves.
 - A move that's refused costs no turn, and there's no undo. The end of the input counts as `quit`.
 - Naming two villages that have several links plays the lowest one that's still open.

@@ -17,7 +17,9 @@ the map. The computer plays either side, and never loses a game that it can win.
     tmp/main show maps/valley.txt                # draw the map
 
 A map has a line for each link, or for a chain of them. It can have up to 64 villages and 256 links.
-It ends at the end of the input, or at a line that says `done`.
+It ends at the end of the input, or at a line that says `done`. In a file or a pipe, only blank lines
+and comments can follow `done`, so new links go above it. The exception is `play` with no FILE, which
+reads its moves there.
 
     # A comment has a line of its own.
     Ash - Upper Mill
@@ -93,8 +95,9 @@ that comparing two names returns, and that memory doesn't run out.
 
 **Where the proofs stop.** They begin once a line has been split into names or read as a number, and
 end at the values that are to be printed. The rest is **only tested:**
-- Passing a file's or a terminal's lines to the map, splitting a line into names, and which names
-  count as the same. So is that a good line, or a good way of naming a move, is understood at all.
+- Passing a file's or a terminal's lines to the map, and that none is dropped, even below `done`.
+- Splitting a line into names, and which names count as the same. So is that a good line, or a good
+  way of naming a move, is understood at all.
 - That `check`, `suggest`, `hint` and `why` ask the proved code about the right position, and pass on
   its answer. So it's only tested that following the hints wins a won game.
 - All that's printed. Tests read it back on random maps, on the largest ones, and at every turn of

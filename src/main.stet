@@ -41,17 +41,29 @@ const typing_help = """
   Then type: done
   """
 
-// Reads up to the end of the input, or a line that says "done". A person at a terminal can retype
-// a bad line. From anywhere else it's fatal, since carrying on would judge a different map.
-fn read_map(is_typed: Bool, next_line: fn() -> List<u8>? fails io.Error) -> VillageMap {
+// A map ends with its input, or at a line that says "done". Unless it's typed or moves follow it,
+// the rest is read too, so that no link is lost there. A person at a terminal can retype a bad
+// line. From anywhere else it's fatal, since carrying on would judge a different map.
+fn read_map(
+  is_typed: Bool,
+  moves_follow: Bool,
+  next_line: fn() -> List<u8>? fails io.Error,
+) -> VillageMap {
   if is_typed { io.print_error(typing_help) }
 
-  var draft = Draft.new(), number = 0
-  while next_line() is some(line) and not line.trim().equals_no_case_ascii("done") {
+  var draft = Draft.new(), number = 0, is_done = false
+  while next_line() is some(line) {
     number += 1
-    draft.add_line(line) catch mistake {
-      if not is_typed { fail BadLine { number, mistake } }
-      io.print_error("That line was left out: {mistake.message}.")
+    if is_done {
+      if not village_map.is_blank_or_comment(line) { fail BadLine { number, mistake: :after_done } }
+    } else if line.trim().equals_no_case_ascii("done") {
+      if is_typed or moves_follow { break }
+      is_done = true
+    } else {
+      draft.add_line(line) catch mistake {
+        if not is_typed { fail BadLine { number, mistake } }
+        io.print_error("That line was left out: {mistake.message}.")
+      }
     }
   }
 
@@ -62,10 +74,12 @@ fn read_map(is_typed: Bool, next_line: fn() -> List<u8>? fails io.Error) -> Vill
 // with Ctrl-D still has moves to type.
 fn read_stdin_line() -> List<u8>? { io.read_stdin_line(system.no_limit) }
 
-fn load_map(file: cli.File?) -> VillageMap {
-  named = file else return read_map(Terminal.is_terminal(:input), () => read_stdin_line())
+// Moves come from standard input, so they can only follow a map that's read from there.
+fn load_map(file: cli.File?, moves_follow: Bool = false) -> VillageMap {
+  named =
+    file else return read_map(Terminal.is_terminal(:input), moves_follow, () => read_stdin_line())
   var input = io.reader(named.path())
-  read_map(is_typed: false, next_line: () => input.read_line())
+  read_map(is_typed: false, moves_follow: false, next_line: () => input.read_line())
 }
 
 // The end of the input counts as quitting.
@@ -81,7 +95,7 @@ fn play(take map: VillageMap, sides: Sides) {
 
 fn run(command: Command) {
   match command {
-    :play(file, sides) => play(load_map(file), sides)
+    :play(file, sides) => play(load_map(file, moves_follow: true), sides)
     :watch(file, opening) => io.write_stdout(session.watch(load_map(file), opening.first))
     :check(file) => io.write_stdout(report.check(load_map(file)))
     :suggest(file) => io.write_stdout(report.suggest(load_map(file)))

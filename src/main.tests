@@ -107,7 +107,7 @@ test "any map is drawn as it was entered, from a file or a pipe" (seed: u64) wit
   scenarios.run(main, autostart: false, files: [("drawn", text)], () => {
     position = output.Position { plan }
     position.expect_drawing(run_command("show drawn").stdout)
-    position.expect_drawing(run_command("show", input: "{text}\nDone\nv0 - v1\n").stdout)
+    position.expect_drawing(run_command("show", input: "{text}\nDone\n# v0 - v1\n").stdout)
   })
 }
 

@@ -17,6 +17,7 @@ pub table Mistake   | message: Text {
   link_to_itself    | "a link can't join a village to itself"
   too_many_villages | "a map can have at most {max_villages} villages"
   too_many_links    | "a map can have at most {max_links} links"
+  after_done        | "only comments can follow done"
   too_few_villages  | "a map needs at least two villages"
 }
 
@@ -105,6 +106,10 @@ fn names_on(line: [u8]) -> List<Text> {
   if names is [_, ""] { names.truncate(1) }
   if names.has("") { fail Mistake.missing_name }
   names
+}
+
+pub fn is_blank_or_comment(line: [u8]) -> Bool {
+  names_on(line).is_empty() catch _ { false }
 }
 
 pub fn Draft.finish(self) -> VillageMap {
