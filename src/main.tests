@@ -403,3 +403,15 @@ test "no line of a file or a pipe is dropped in silence" (seed: u64) with scenar
     }
   })
 }
+
+test "a file's bad line stops a command that's run from a terminal" with scenarios {
+  (rest, reason) = each(("Birch Cedar", "2: {no_dash}"), ("done\nBirch - Cedar", "3: {after_done}"))
+  with_maps(() => {
+    scenarios.write_file("map.txt", "Ash - Birch - Ash\n{rest}\n")
+    for command in commands {
+      process = start_command("{command} map.txt", has_terminal: true)
+      expect process.wait_for_exit(1m) == 1
+      expect process.terminal_output().trim() == "village: line {reason}"
+    }
+  })
+}
