@@ -415,3 +415,21 @@ test "a file's bad line stops a command that's run from a terminal" with scenari
     }
   })
 }
+
+test "only a whole line of done ends a map" with scenarios {
+  with_maps(() => {
+    expect run_on_file("show", "Ash - Birch - Ash\nDonegal - Ash\n") == printed("""
+               1  2  3
+      Ash      ○  ○  ○
+      Birch    ○  ○  │
+      Donegal  ·  ·  ○
+
+      ○ open   ● secured   × cut
+      """)
+
+    line = each("Donegal - Ash", "done - Ash", "Done -", "Ash - Done", "Ash - Undone")
+    drawing = run_command("show", input: "Ash - Birch\n{line}\nBirch - Cedar\n")
+    expect drawing.exit_code == 0 and names_drawn(drawing.stdout).size == 4
+    expect run_on_file("show", "Ash - Birch\ndone now\n") == refused(2, no_dash)
+  })
+}
