@@ -416,6 +416,22 @@ test "a file's bad line stops a command that's run from a terminal" with scenari
   })
 }
 
+test "a hyphen, an en dash and an em dash each separate villages" with scenarios {
+  dash = each(separators)
+  with_maps(() => {
+    expect run_on_file("show", "Ash {dash} Birch {dash} Cedar\n") == printed("""
+             1  2
+      Ash    ○  ·
+      Birch  ○  ○
+      Cedar  ·  ○
+
+      ○ open   ● secured   × cut
+      """)
+    expect run_command("play map.txt --as cutter", input: "Birch {dash} Cedar\n").stdout
+      .contains("You cut link 2 (Birch - Cedar).")
+  })
+}
+
 test "only a whole line of done ends a map" with scenarios {
   with_maps(() => {
     expect run_on_file("show", "Ash - Birch - Ash\nDonegal - Ash\n") == printed("""
