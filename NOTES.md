@@ -1,13 +1,9 @@
 # Notes
 
 ## Open questions
-- **How small is a "small map"?** SPEC.md gives no number, and a mask needs a width. A map may have
-  64 villages and 256 links, which is twice the links that 64 villages need. A larger one is refused.
-- **Do two links between the same villages count as two?** They do here, as a second cable would.
-  So two villages joined twice are safe, and a line that's typed twice by mistake isn't noticed.
-- **Should names that are nearly the same get a warning?** St Mary's with a straight and a curly
-  apostrophe are two villages, as are İzmir and izmir, or a name and its misspelling. Merging such
-  names could merge real villages, so only the count and the drawing show the slip.
+- **Should more characters count as dashes?** Only the four in rule 7 do. Lookalikes, such as the
+  Unicode hyphens U+2010 and U+2011 or the figure dash U+2012, are read as letters. So
+  `Ash - Birch ‐ Cedar - Ash`, with U+2010 in the middle, is read as two villages and called safe.
 
 ## Rules that must always hold
 1. A secured link is never cut, and a cut link never returns.
@@ -35,6 +31,7 @@
   control character.
 - A line with a stray dash is refused for that, unless it has no separator, or has a character that
   no name can contain. Then it gets that reason.
+- A repeated link is a second cable, so two villages that are joined twice are safe.
 - A link from a village to itself is refused, and so is a map with fewer than two villages.
 - A bad line that's typed at a terminal can be retyped. In a file or a pipe, it stops the command.
 - Below `done`, the reason is always "only comments can follow done". That goes for a second `done`,

@@ -33,6 +33,10 @@ Villages are separated by one `-`, `–` or `—` with a space on each side. Tha
   "Ober-und Unterdorf".
 - A dash inside a word is part of the name, as in Saint-Denis. So `Birch-Cedar` is one village.
 
+Names that are only nearly the same, such as a name and its misspelling, or St Mary's with a straight
+and a curly apostrophe, are separate villages, with no warning. So check the count of villages, which
+`check` prints first.
+
 Each village is drawn as a row, and each link as a numbered column. Here link 3 joins Ash to Cedar:
 
            1  2  3  4  5
