@@ -157,6 +157,7 @@ fn Draft.with_chain(self, names: [Text]) -> Draft {
 
   var draft = copy self, previous: Village? = none
   for done, name in names {
+    // The draft has gained just the part of the chain that's done.
     invariant draft.adds_chain(self, names[..done])
     invariant if previous is some(from) {
       done > 0 and draft.is_called(from, names[done - 1])
