@@ -1,9 +1,9 @@
 # Notes
 
 ## Open questions
-- **Should more characters count as dashes?** Only the four in rule 7 do. Lookalikes, such as the
-  Unicode hyphens U+2010 and U+2011 or the figure dash U+2012, are read as letters. So
-  `Ash - Birch ‐ Cedar - Ash`, with U+2010 in the middle, is read as two villages and called safe.
+- **Should `plan` name a budget whose plan wouldn't fit in a map?** The choice takes no account of the
+  256 links, and nor do "A budget of 4300 would make the map safe" and "Even with every route". So on
+  a map that's nearly full, `plan` with that budget can be refused for having too many links.
 
 ## Rules that must always hold
 1. A secured link is never cut, and a cut link never returns.
@@ -18,6 +18,10 @@
 7. No word of a village's name begins or ends with a dash, which is any of `-`, `–`, `—` and `−`.
 8. No line of my map is dropped in silence: it's a blank, a comment or `done`, or it's in the map, or
    it's refused with the reason.
+9. A plan uses only my routes, each once at most, and never passes my budget.
+10. No allowed choice beats the plan. In particular, if any makes the map safe then the plan does, and
+    none does so for less.
+11. The map that `--map` prints reads back as exactly the planned map.
 
 ## Other rules
 - Names that differ only in capitals, in spacing or in how an accent was typed are one village, which
@@ -44,3 +48,9 @@
 - Suggestions know nothing of distance or cost. Each prefers villages that aren't yet linked to each
   other, and then those with the fewest links. New links can only help the securer, so a map that the
   securer already wins gets none.
+- A route's cost, and a budget, are just the digits 0 to 9. Leading zeros count toward the nine or the
+  twelve. Any kind of space can be around a cost, but an invisible character there is refused.
+- A route's line with several mistakes gets one reason. Its cost is looked at first, then how its
+  villages are written, and then whether they're on the map. An unknown village is spelled as the
+  route has it.
+- The 5,001st route is refused at its line. Blanks and comments don't count.

@@ -27,11 +27,14 @@ reads its moves there.
     # A village that has no link yet:
     Tor -
 
-Villages are separated by one `-`, `–` or `—` with a space on each side. That brings two limits:
+Villages are separated by one `-`, `–` or `—` with a space on each side. That brings three limits:
 - No other word can begin or end with one of those, or with a minus sign (`−`), except in a comment.
   So `Ash - Birch -Cedar` is refused, and "Ober- und Unterdorf" has to be written
   "Ober-und Unterdorf".
 - A dash inside a word is part of the name, as in Saint-Denis. So `Birch-Cedar` is one village.
+- Only those four characters are dashes. Lookalikes, such as the Unicode hyphens U+2010 and U+2011 or
+  the figure dash U+2012, are read as letters. So `Ash - Birch ‐ Cedar - Ash`, with U+2010 in the
+  middle, is read as two villages.
 
 Names that are only nearly the same, such as a name and its misspelling, or St Mary's with a straight
 and a curly apostrophe, are separate villages, with no warning. So check the count of villages, which
