@@ -86,7 +86,10 @@ pub fn Draft.add_line(edit self, line: [u8]) {
 
 // Takes a link such as "Ash - Birch", a chain such as "Ash - Birch - Cedar", or a village that may
 // have no link, as in "Dale -". A blank line has no names, and nor does one that starts with #.
-fn names_on(line: [u8]) -> List<Text> {
+fn names_on(line: [u8]) -> List<Text> { names_in(content_of(line) else return []) }
+
+// Returns the line without the spaces around it, or none if it's blank or a comment.
+pub fn content_of(line: [u8]) -> Str? {
   text = unicode.trim(line.utf8() else fail Mistake.not_utf8)
 
   // What follows a line break would be lost in a comment, or run into the name before it.
@@ -95,7 +98,10 @@ fn names_on(line: [u8]) -> List<Text> {
   }
 
   seen: Text = unicode.trim(visible(text))
-  if seen.is_empty() or seen.starts_with("#") { return [] }
+  if seen.is_empty() or seen.starts_with("#") { none } else { text }
+}
+
+pub fn names_in(text: Str) -> List<Text> {
   if text.chars.any(c => c == '#' or (c != '\t' and c.is_unsafe_to_print())) {
     fail Mistake.bad_character
   }
