@@ -48,6 +48,8 @@ pub fn is_connected(villages: Int, pairs: [Pair]) -> Bool {
   labels(villages, pairs).all(label => label == 0)
 }
 
+pub fn Plan.piece_count(self) -> Int { Set.of(labels(@villages, @pairs)).size }
+
 // Tries every way to group the villages, and returns the most by which the links between groups
 // fall short of two for each group but one. By the theorem of Tutte and Nash-Williams, that's how
 // many links two spanning trees lack.
