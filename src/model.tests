@@ -136,3 +136,37 @@ pub fn every_plan(villages: Int, most_parallel: Int) -> List<Plan> {
 
   plans
 }
+
+// A line of ROUTES.
+pub data Quote { pair: Pair, cost: Int }
+
+// The costs come from one range, which is often so narrow that many of them tie.
+pub fn random_quotes(edit rng: random.Rng, villages: Int, count: Int) -> List<Quote> {
+  cost_limit = [1, 3, 10, 1_000_000_000][rng.below(4)]
+  List.filled_by(count, _ => {
+    from = rng.below(villages)
+    Quote {
+      pair: (from, (from + 1 + rng.below(villages - 1)) % villages),
+      cost: rng.below(cost_limit),
+    }
+  })
+}
+
+// Some of the quotes, by their places in the list, and how the map does with them.
+pub data Choice { places: List<Int>, pieces: Int, shortfall: Int, cost: Int }
+
+// Returns every choice of the quotes, from the best to the worst.
+pub fn Plan.ranked_choices(self, quotes: [Quote]) -> List<Choice> {
+  var subsets: List<List<Int>> = [[]]
+  for place in 0..quotes.size { subsets += subsets.map(subset => subset + [place]) }
+
+  choices = subsets.map(places => {
+    built = Plan { ..self, pairs: @pairs + places.map(place => quotes[place].pair) }
+    cost = places.sum(place => quotes[place].cost)
+    Choice { places, pieces: built.piece_count(), shortfall: built.shortfall(), cost }
+  })
+
+  choices.sorted_by(
+    choice => (choice.pieces, choice.shortfall, choice.cost, choice.places.size, choice.places)
+  )
+}
