@@ -6,19 +6,23 @@ import io
 import system
 import ./board
 import ./game { Game, Side }
+import ./planner
 import ./report
 import ./session { Session }
+import ./survey { BadRoute, Survey }
 import ./village_map { Draft, Mistake, VillageMap }
 
 // Keep the Village Connected: one side cuts links, and the other secures them.
 //
 // A map has a line for each link, such as "Ash - Birch". With no FILE, type it in.
+// ROUTES has a line for each link that could be built, such as "Ash - Tor: 900".
 type Command =
-  | play(file: cli.File?, Sides)     // play against the computer
+  | play(file: cli.File?, Sides)  // play against the computer
   | watch(file: cli.File?, Opening)  // watch the computer play both sides
-  | check(file: cli.File?)           // say who wins, and show the evidence
-  | suggest(file: cli.File?)         // find the fewest new links that change the winner
-  | show(file: cli.File?)            // draw the map
+  | check(file: cli.File?)  // say who wins, and show the evidence
+  | suggest(file: cli.File?)  // find the fewest new links that change the winner
+  | plan(file: cli.File, routes: cli.File, Planning)  // choose the best routes to build
+  | show(file: cli.File?)  // draw the map
 
 data Sides {
   player: Side = :securer,  // the side that you take
@@ -29,11 +33,32 @@ data Opening {
   first: Side = :cutter,  // the side that moves first
 }
 
+data Planning {
+  budget: Budget?,  // the most that the routes may cost
+}
+
+type Budget { amount: Size }
+
+Budget is Shown {
+  fn text(self) -> Text { "{@amount}" }
+}
+
+Budget is FromText {
+  misfit = "must be one to twelve digits"
+
+  fn read(text: Str) -> Budget? {
+    if text.size > 12 { return none }
+    Budget { amount: try Size.of(try text.parse_digits(10)) }
+  }
+}
+
 Command is cli.Cli
+Planning is cli.Cli { budget as "--budget N" }
 Opening is cli.Cli { first as "--first" }
 Sides is cli.Cli { player as "--as", first as "--first" }
 
-type BadLine { number: Int, mistake: Mistake }
+type BadLine { number: Int, reason: Text }
+type BadRoutes { line: BadLine }
 
 const typing_help = """
   Type your map, with a line for each link, such as: Ash - Birch
@@ -41,9 +66,31 @@ const typing_help = """
   Then type: done
   """
 
-// A map ends with its input, or at a line that says "done". Unless it's typed or moves follow it,
-// the rest is read too, so that no link is lost there. A person at a terminal can retype a bad
-// line. From anywhere else it's fatal, since carrying on would judge a different map.
+// A map or a list of routes ends with its input, or at a line that says "done". Unless it's to stop
+// there, the rest is read too, so that no link is lost below it.
+fn each_line_until_done(
+  stops_at_done: Bool,
+  next_line: fn() -> List<u8>? fails io.Error,
+  handle: fn(Int, [u8]) fails BadLine,
+) {
+  var number = 0, is_done = false
+  while next_line() is some(line) {
+    number += 1
+    if is_done {
+      if not village_map.is_blank_or_comment(line) {
+        fail BadLine { number, reason: Mistake.after_done.message }
+      }
+    } else if line.trim().equals_no_case_ascii("done") {
+      if stops_at_done { break }
+      is_done = true
+    } else {
+      handle(number, line)
+    }
+  }
+}
+
+// A person at a terminal can retype a bad line. From anywhere else it's fatal, since carrying on
+// would judge a different map.
 fn read_map(
   is_typed: Bool,
   moves_follow: Bool,
@@ -51,21 +98,13 @@ fn read_map(
 ) -> VillageMap {
   if is_typed { io.print_error(typing_help) }
 
-  var draft = Draft.new(), number = 0, is_done = false
-  while next_line() is some(line) {
-    number += 1
-    if is_done {
-      if not village_map.is_blank_or_comment(line) { fail BadLine { number, mistake: :after_done } }
-    } else if line.trim().equals_no_case_ascii("done") {
-      if is_typed or moves_follow { break }
-      is_done = true
-    } else {
-      draft.add_line(line) catch mistake {
-        if not is_typed { fail BadLine { number, mistake } }
-        io.print_error("That line was left out: {mistake.message}.")
-      }
+  var draft = Draft.new()
+  each_line_until_done(is_typed or moves_follow, next_line, (number, line) => {
+    draft.add_line(line) catch mistake {
+      if not is_typed { fail BadLine { number, reason: mistake.message } }
+      io.print_error("That line was left out: {mistake.message}.")
     }
-  }
+  })
 
   draft.finish()
 }
@@ -80,6 +119,34 @@ fn load_map(file: cli.File?, moves_follow: Bool = false) -> VillageMap {
     file else return read_map(Terminal.is_terminal(:input), moves_follow, () => read_stdin_line())
   var input = io.reader(named.path())
   read_map(is_typed: false, moves_follow: false, next_line: () => input.read_line())
+}
+
+fn load_survey(take map: VillageMap, file: cli.File) -> Survey {
+  var input = io.reader(file.path()), survey = Survey.new(map)
+  each_line_until_done(
+    stops_at_done: false,
+    next_line: () => input.read_line(),
+    handle: (number, line) => add_route(edit survey, number, line),
+  ) catch BadLine(line) {
+    fail BadRoutes { line }
+  }
+
+  survey
+}
+
+fn add_route(edit survey: Survey, number: Int, line: [u8]) {
+  survey.add_line(line) catch e {
+    match e {
+      Mistake(mistake) => fail BadLine { number, reason: mistake.message }
+      BadRoute(bad) => fail BadLine { number, reason: bad.message() }
+    }
+  }
+}
+
+fn plan(survey: Survey, planning: Planning) -> Text {
+  proposal = planner.propose(survey.map.network, survey.routes, planning.budget?.amount)
+  planned = survey.map.with_links(proposal.routes.map(route => route.ends))
+  report.plan(planned, proposal)
 }
 
 // The end of the input counts as quitting.
@@ -99,6 +166,8 @@ fn run(command: Command) {
     :watch(file, opening) => io.write_stdout(session.watch(load_map(file), opening.first))
     :check(file) => io.write_stdout(report.check(load_map(file)))
     :suggest(file) => io.write_stdout(report.suggest(load_map(file)))
+    :plan(file, routes, planning) =>
+      io.write_stdout(plan(load_survey(load_map(file), routes), planning))
     :show(file) => {
       map = load_map(file)
       io.write_stdout(board.draw(map, Game.new(map.network, :cutter)))
@@ -110,7 +179,8 @@ fn main() -> u8 {
   command = cli.read<Command>("village") catch e { return cli.report(e) }
   run(command) catch e {
     return match e {
-      BadLine(bad) => complain(1, "line {bad.number}: {bad.mistake.message}")
+      BadLine(bad) => complain(1, "line {bad.number}: {bad.reason}")
+      BadRoutes(bad) => complain(1, "routes line {bad.line.number}: {bad.line.reason}")
       Mistake(mistake) => complain(1, mistake.message)
       io.Error(error) => complain(2, "{error}")
     }

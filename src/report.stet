@@ -5,6 +5,7 @@ import ./advice
 import ./game { Game }
 import ./masks { Link, Links, Villages, max_links }
 import ./network { Ends }
+import ./planner { Proposal }
 import ./verdict { Verdict }
 import ./village_map { VillageMap }
 
@@ -49,6 +50,28 @@ pub fn suggest(map: VillageMap) -> Text {
   }
 
   text
+}
+
+// Says what to build, and then checks the planned map, which already has those routes.
+pub fn plan(planned: VillageMap, proposal: Proposal) -> Text {
+  var text = "Build nothing.\n"
+  if not proposal.routes.is_empty() {
+    text = "Build {proposal.routes.size.with_noun("route", "routes")}, "
+      + "at a cost of {planner.cost_of(proposal.routes)}.\n\n"
+    for route in proposal.routes {
+      text.add("  {pair_name(planned, route.ends)}: {route.cost}\n")
+    }
+  }
+
+  outlook = match proposal.outlook {
+    :already_safe => "The map is already safe."
+    :made_safe => "No cheaper choice makes the map safe."
+    :needs_budget(least) => "A budget of {least} would make the map safe."
+    :out_of_reach(shortfall) =>
+      "Even with every route, the map would be {shortfall.with_noun("link", "links")} short."
+  }
+
+  "{text}\n{outlook}\n\n{check(planned)}"
 }
 
 pub fn evidence(map: VillageMap, verdict: Verdict) -> Text {

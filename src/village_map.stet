@@ -39,6 +39,21 @@ pub fn VillageMap.find(self, name: Str) -> Village? {
   find_name(@names, name)
 }
 
+// Returns the same map, with these as its last links.
+pub fn VillageMap.with_links(self, added: [Ends]) -> VillageMap {
+  proved require every ends in added { ends.from < @names.size and ends.to < @names.size }
+  claim succeeds == (@network.ends.size + added.size <= max_links)
+  claim if succeeds {
+    result.names == @names and result.network.ends == @network.ends + added
+  }
+
+  if added.size > max_links - @network.ends.size { fail Mistake.too_many_links }
+
+  var network = copy @network
+  for ends in added { network.add_link(ends) }
+  VillageMap { names: @names, network }
+}
+
 // A map that's still being entered.
 pub type Draft { names: List<Text>, links: List<Ends> }
   claim @names.size <= max_villages and @links.size <= max_links and are_distinct(@names)
