@@ -54,3 +54,5 @@
   villages are written, and then whether they're on the map. An unknown village is spelled as the
   route has it.
 - The 5,001st route is refused at its line. Blanks and comments don't count.
+- `--map` puts a space before a village whose name begins with a byte-order mark, so that the mark is
+  read back too.

@@ -34,7 +34,8 @@ data Opening {
 }
 
 data Planning {
-  budget: Budget?,  // the most that the routes may cost
+  budget: Budget?,   // the most that the routes may cost
+  prints_map: Bool,  // print only the planned map, to save and play on
 }
 
 type Budget { amount: Size }
@@ -53,7 +54,7 @@ Budget is FromText {
 }
 
 Command is cli.Cli
-Planning is cli.Cli { budget as "--budget N" }
+Planning is cli.Cli { budget as "--budget N", prints_map as "--map" }
 Opening is cli.Cli { first as "--first" }
 Sides is cli.Cli { player as "--as", first as "--first" }
 
@@ -146,7 +147,7 @@ fn add_route(edit survey: Survey, number: Int, line: [u8]) {
 fn plan(survey: Survey, planning: Planning) -> Text {
   proposal = planner.propose(survey.map.network, survey.routes, planning.budget?.amount)
   planned = survey.map.with_links(proposal.routes.map(route => route.ends))
-  report.plan(planned, proposal)
+  if planning.prints_map { report.map_file(planned) } else { report.plan(planned, proposal) }
 }
 
 // The end of the input counts as quitting.

@@ -703,7 +703,71 @@ test "a plan may fill the map, but not pass its limit" with scenarios {
   with_maps(() => {
     expect run_plan(map, routes, "--budget 2").stdout
       .contains("A budget of 3 would make the map safe.\n\n3 villages, 256 links")
-    expect run_plan(map, routes)
+    expect run_plan(map, routes, each("", "--map"))
       == CommandResult { exit_code: 1, stderr: "village: a map can have at most 256 links\n" }
+  })
+}
+
+test "the planned map can be printed alone" with scenarios {
+  routes = """
+    Ash - Mast: North:5
+    Birch - Ash : 5
+    Ash - mast: north: 005
+    Birch - Mast: North: 5
+    """
+  with_maps(() => {
+    expect run_plan("Mast: North -\nAsh - Birch\n", routes, "--map") == printed("""
+      Mast: North -
+      Ash -
+      Birch -
+      Ash - Birch
+      Ash - Mast: North
+      Birch - Ash
+      Ash - Mast: North
+      """)
+  })
+}
+
+// Each of these could be taken for something else, at the start of a line or before a colon.
+const awkward_names: List<Text> = [
+  "done",
+  "Mast: 5",
+  ":",
+  "7",
+  "Saint-Denis",
+  "\u{301}a",
+  "Old  É, Mill",
+  "\u{feff}Ash",
+]
+
+test "the printed map reads back as the one that was planned" (seed: u64) with scenarios {
+  var rng = random.new(seed), plan = model.random_plan(seed, awkward_names.size, 256)
+  plan.pairs.truncate(rng.below(plan.pairs.size + 1))
+  var names = copy awkward_names
+  rng.shuffle(edit names)
+
+  var lines = names[..plan.villages].map(name => "{name} -")
+    + plan.pairs.map(((from, to)) => "{names[from]} - {names[to]}")
+  rng.shuffle(edit lines)
+  map = with_invisibles(edit rng, "# The map\n" + lines.join("\n"))
+  routes = model.random_quotes(edit rng, plan.villages, rng.below(20))
+    .map(quote => "{names[quote.pair.0]} - {names[quote.pair.1]}: {quote.cost}\n")
+    .join("")
+  budget = pick(edit rng, ["", "--budget {rng.below(20)}"])
+  with_maps(() => {
+    saved = run_plan(map, routes, "--map {budget}").stdout
+    answer = run_plan(map, routes, budget).stdout
+    checked = run_on_file("check", saved)
+    expect checked.exit_code == 0 and answer.ends_with(".\n\n{checked.stdout}")
+    expect run_command("check", input: saved) == checked
+    expect run_plan(saved, "", "--map").stdout == saved
+  })
+}
+
+test "a name that begins with a byte-order mark keeps it in the printed map" with scenarios {
+  with_maps(() => {
+    saved = run_plan("# Joined\n\u{feff}Ash - \u{feff}Tor\n", "", "--map").stdout
+    expect saved == " \u{feff}Ash -\n \u{feff}Tor -\n\u{feff}Ash - \u{feff}Tor\n"
+    expect run_plan(saved, "", "--map").stdout == saved
   })
 }

@@ -74,6 +74,19 @@ pub fn plan(planned: VillageMap, proposal: Proposal) -> Text {
   "{text}\n{outlook}\n\n{check(planned)}"
 }
 
+// Writes the map so that it reads back the same. The villages come first, to keep their order.
+pub fn map_file(map: VillageMap) -> Text {
+  var text = ""
+  for name in map.names {
+    // A byte-order mark that starts a line can be dropped when it's read, but not after a space.
+    if name.starts_with("\u{feff}") { text.add(" ") }
+    text.add("{name} -\n")
+  }
+
+  for ends in map.network.ends { text.add("{pair_name(map, ends)}\n") }
+  text
+}
+
 pub fn evidence(map: VillageMap, verdict: Verdict) -> Text {
   proved require map.is_played_in(verdict.game)
 
