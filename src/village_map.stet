@@ -21,9 +21,16 @@ pub table Mistake   | message: Text {
   too_few_villages  | "a map needs at least two villages"
 }
 
-pub type VillageMap { pub readonly names: List<Text>, pub readonly network: Network }
+// The names' keys are kept, since a plan can look up 10,000 names, and a key is slow to work out.
+pub type VillageMap {
+  pub readonly names: List<Text>,
+  pub readonly network: Network,
+  keys: List<Text>,
+}
   claim @names.size == @network.village_count and are_distinct(@names)
   claim every name in @names { not has_stray_dash(name) }
+  claim @keys.size == @names.size
+    and every village, name in @names { @keys[village] == key_of(name) }
 
 pub spec fn VillageMap.is_played_in(self, game: Game) -> Bool {
   identical(game.network, Frozen.of(@network))
@@ -36,7 +43,7 @@ pub fn VillageMap.find(self, name: Str) -> Village? {
 
   claim if result is some(village) { village < @names.size }
 
-  find_name(@names, name)
+  Village(try @keys.find(key_of(name)))
 }
 
 // Returns the same map, with these as its last links.
@@ -51,7 +58,7 @@ pub fn VillageMap.with_links(self, added: [Ends]) -> VillageMap {
 
   var network = copy @network
   for ends in added { network.add_link(ends) }
-  VillageMap { names: @names, network }
+  VillageMap { ..self, network }
 }
 
 // A map that's still being entered.
@@ -142,7 +149,7 @@ pub fn Draft.finish(self) -> VillageMap {
 
   var network = Network.new(@names.size)
   for ends in @links { network.add_link(ends) }
-  VillageMap { names: @names, network }
+  VillageMap { names: @names, network, keys: @names.map(name => key_of(name)) }
 }
 
 // Splits the text at each dash that stands alone, so that a name can have spaces and hyphens.

@@ -45,3 +45,20 @@ expect_output 'The computer wins.' play tight --as cutter < moves
 "$PROGRAM" suggest chain | grep ' - ' > added
 cat chain added > mended
 expect_output 'If the cutter moves first, the securer wins.' check mended
+
+# The largest plan has to take under a second, even with names that are slow to compare. Most of
+# the map's links and of the routes are no help, and the planned map is full.
+awk 'BEGIN {
+  name = "Άγιος Νικόλαος Χαλκιδικής"
+  for (i = 0; i < 64; i++) printf "%s %d -\n", name, i > "sparse"
+  for (i = 0; i < 132; i++) printf "%s 0 - %s 1\n", name, name > "sparse"
+  for (i = 0; i < 5000; i++) {
+    from = i < 4874 ? 62 : i % 63
+    printf "%s %d - %s %d: %d\n", name, from, name, from + 1, 999995000 + i > "routes"
+  }
+}'
+timeout 1 "$PROGRAM" plan sparse routes --map > planned
+expect_output '64 villages, 256 links' check planned
+expect_output 'If the cutter moves first, the securer wins.' check planned
+expect_output 'Build 124 routes' plan sparse routes
+expect_output 'Build 9 routes' plan sparse routes --budget 9000000000
