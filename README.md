@@ -14,6 +14,7 @@ the map. The computer plays either side, and never loses a game that it can win.
     tmp/main watch maps/valley.txt               # the computer plays both sides
     tmp/main check maps/river.txt                # who wins, and the evidence
     tmp/main suggest maps/river.txt              # the fewest new links that change the winner
+    tmp/main plan maps/river.txt maps/river-routes.txt   # the cheapest that can really be built
     tmp/main show maps/valley.txt                # draw the map
 
 A map has a line for each link, or for a chain of them. It can have up to 64 villages and 256 links.
@@ -53,8 +54,43 @@ Each village is drawn as a row, and each link as a numbered column. Here link 3 
 To move, type a link's number, or its villages, as in `Ash - Birch`. You can also type `hint`, `why`,
 `map`, `help` or `quit`. If you lose a game that you could have won, you're told where you slipped.
 
-The exit code is 0 whoever wins, 1 for a mistake in the map, and 2 for a bad command line or input or
-output that fails.
+The exit code is 0 whoever wins, 1 for a mistake in the map or the routes, and 2 for a bad command
+line or input or output that fails.
+
+## Planning what to build
+`suggest` knows nothing of which links can be built. `plan FILE ROUTES` chooses among those that you
+have quotes for. Here are the routes in maps/river-routes.txt:
+
+    Cedar - Tor: 9000
+    Elm - Holt: 100
+    Cedar - Elm: 3400
+    Glen - Tor: 900
+    Ford - Tor: 1100
+
+Each line has two villages of the map, and after its last colon a cost of one to nine digits. Names,
+dashes, comments and `done` work as in a map. There can be up to 5,000 routes. Each line can be built
+once, so repeat it if you could lay a second cable.
+
+    $ tmp/main plan maps/river.txt maps/river-routes.txt
+    Build 2 routes, at a cost of 4300.
+
+      Cedar - Elm: 3400
+      Glen - Tor: 900
+
+    No cheaper choice makes the map safe.
+
+What `check` says of the planned map comes next. A map is *safe* when the securer wins even if the
+cutter moves first. Otherwise it's *short* by the number of links that `suggest` would add.
+
+    tmp/main plan maps/river.txt maps/river-routes.txt --budget 4299
+    tmp/main plan maps/river.txt maps/river-routes.txt --map > tmp/planned.txt
+    tmp/main play tmp/planned.txt
+
+`--budget` takes one to twelve digits. Of the choices that cost no more, the plan is the one that
+leaves the fewest pieces, then leaves the map the fewest links short, then costs least, then has the
+fewest routes, and then has the earlier line where two first differ. If it isn't safe, you're told the
+least budget that would be, or how short the map is even with every route. `--map` prints only the
+planned map. A plan that would take the map past 256 links is refused.
 
 ## How it knows
 With the cutter moving first, the securer wins just when the map has two spanning trees that share no
@@ -66,6 +102,10 @@ Matroid partitioning (src/partition.stet) finds the trees or the groups, by swap
 two forests. Sets of links and villages are bit masks, so a path in a tree takes one XOR, and a
 connectivity test takes one for each village. On maps of 64 villages and up to 256 links, `check` took
 about 1 ms, and a whole game of `watch` about 2 ms.
+
+A plan (src/planner.stet) goes through the routes from the cheapest, and notes each that runs between
+two groups. The budget goes first on those that join pieces, and then on the rest. With 5,000 routes,
+that took 7 ms, or 35 ms with long Greek names.
 
 ## What's proved and tested
 A game is *won* for a side if it can win against every line of play. The proofs define that by trying

@@ -28,3 +28,8 @@ expect_text err 'no such file or folder'
 
 expect_exit 0 "$PROGRAM" --help
 expect_text out usage
+
+# The example in README.md.
+maps=$(dirname "$0")/../maps
+expect_exit 0 "$PROGRAM" plan "$maps/river.txt" "$maps/river-routes.txt"
+expect_text out 'Build 2 routes, at a cost of 4300.'
