@@ -25,6 +25,8 @@ pub fn new_links(network: Network) -> List<Ends> {
     ends.from < network.village_count and ends.to < network.village_count
   }
 
+  claim result.size == Verdict.of(Game.new(network, :cutter)).shortfall
+
   // With these links added, the securer wins. With any fewer, wherever they went, the cutter does.
   claim every game: Game {
     if is_opening(game, network.village_count) and game.network.ends == network.ends + result {

@@ -156,12 +156,17 @@ spec fn is_in_just_one(groups: [Villages], village: Village) -> Bool {
 }
 
 // Each village is in just one of the groups. Each group has a village, and none that's off the map.
-pub spec fn Network.is_grouping(self, groups: [Villages]) -> Bool {
-  (every village in 0..@village_count { is_in_just_one(groups, village) })
+pub spec fn is_grouping_of(village_count: Int, groups: [Villages]) -> Bool {
+  1 <= village_count <= max_villages
+    and (every village in 0..village_count { is_in_just_one(groups, village) })
     and every group in groups {
-      (any village in 0..@village_count { group.has(village) })
-        and every village in @village_count..max_villages { not group.has(village) }
+      (any village in 0..village_count { group.has(village) })
+        and every village in village_count..max_villages { not group.has(village) }
     }
+}
+
+pub spec fn Network.is_grouping(self, groups: [Villages]) -> Bool {
+  is_grouping_of(@village_count, groups)
 }
 
 // A village's group is all that the links connect it to.

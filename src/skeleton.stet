@@ -2,10 +2,8 @@
 import ./game { Game }
 import ./masks { Villages }
 import ./network { Ends, Network }
+import ./groupings { TreeCount }
 import ./verdict { Verdict }
-
-// How many spanning trees that share no link are wanted. One joins a map, and two make it safe.
-pub type TreeCount = Int where 1 <= it <= 2
 
 // Only the links that helped are kept, so the network has room for any number to be offered. A link
 // helps just when it runs between two of the groups.

@@ -65,3 +65,18 @@ pub proof fn Links.size_of_below(count: Int) {
     Links.below(count).size_is_one_more(Links.below(count - 1), count - 1)
   }
 }
+
+// Counting the items of a list is the same as counting a mask of their places.
+pub proof fn Links.size_counts_items<T: Exact>(self, items: [T], is_counted: fn(T) -> Bool) {
+  require items.size <= max_links,
+    every link: Link {
+      @has(link) == (link < items.size and is_counted(items[link]))
+    }
+
+  claim @size() == items.count(is_counted)
+
+  @size_counts_members()
+  prove every end in 0..=max_links {
+    @count_below(end) == items[..min(end, items.size)].count(is_counted)
+  }
+}

@@ -309,3 +309,30 @@ proof fn Network.groups_below(self, groups: [Villages], links: Links, end: Int) 
     }
   }
 }
+
+// A group can be split into two parts that each have a village.
+pub proof fn split_is_grouping(
+  village_count: Int,
+  groups: [Villages],
+  at: Int,
+  near: Villages,
+  far: Villages,
+) {
+  require is_grouping_of(village_count, groups),
+    0 <= at < groups.size,
+    (any village: Village { near.has(village) }),
+    (any village: Village { far.has(village) }),
+    every village: Village {
+      Int(groups[at].has(village)) == Int(near.has(village)) + Int(far.has(village))
+    }
+
+  spec split = groups.with_item_at(at, near) + [far]
+  claim is_grouping_of(village_count, split)
+
+  prove every village in 0..village_count { is_in_just_one(split, village) } by {
+    prove is_in_just_one(groups, village)
+    count_with(groups, at, near, group => group.has(village))
+    unfold is_in_just_one(groups, village)
+    unfold is_in_just_one(split, village)
+  }
+}
