@@ -70,13 +70,6 @@ spec fn lacks(villages: Int, links: [Ends], trees: TreeCount, amount: Int) -> Bo
   }
 }
 
-pub proof fn groups_are_few(villages: Int, groups: [Villages]) {
-  require is_grouping_of(villages, groups)
-  claim groups.size <= villages
-
-  Network.new(villages).a_piece_for_each_group(groups, masks.Links.empty())
-}
-
 pub proof fn no_grouping_lacks_more(
   villages: Int,
   links: [Ends],
@@ -86,7 +79,7 @@ pub proof fn no_grouping_lacks_more(
   require is_grouping_of(villages, groups)
   claim lack(links, trees, groups) <= shortfall(villages, links, trees)
 
-  groups_are_few(villages, groups)
+  network.groups_are_few(villages, groups)
   prove lacks(villages, links, trees, lack(links, trees, groups)) by {
     unfold lacks(villages, links, trees, lack(links, trees, groups))
   }
@@ -176,7 +169,7 @@ proof fn side_splits_no_group(
   claim not (worst[at].has(ends.from) and worst[at].has(ends.to))
 
   if not (worst[at].has(ends.from) and worst[at].has(ends.to)) { return }
-  groups_are_few(villages, worst)
+  network.groups_are_few(villages, worst)
   split = split_by(worst, at, side)
   split_is_sound(villages, worst, at, side, ends)
   no_grouping_lacks_more(villages, links, trees, split)

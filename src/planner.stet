@@ -17,7 +17,7 @@ pub data Proposal { routes: List<Route>, outlook: Outlook }
 // that joins two pieces helps two trees as well, and those get the budget first. What's left of it
 // goes on the others that help, which are the spares.
 pub fn propose(network: Network, routes: [Route], budget: Int?) -> Proposal {
-  by_cost = routes.sorted_by(route => rank_of(route))
+  by_cost = routes.sorted_by(route => route.rank())
   var one_tree = Skeleton.of(network, 1), two_trees = Skeleton.of(network, 2)
   joining = keep_helpful(edit one_tree, by_cost)
   helpful = keep_helpful(edit two_trees, by_cost)
@@ -40,9 +40,6 @@ pub fn propose(network: Network, routes: [Route], budget: Int?) -> Proposal {
 }
 
 pub fn cost_of(routes: [Route]) -> Int { routes.sum(route => route.cost) }
-
-// Orders routes by their cost, and then by their line.
-fn rank_of(route: Route) -> Int { route.cost * max_routes + route.number }
 
 fn keep_helpful(edit skeleton: Skeleton, routes: [Route]) -> List<Route> {
   var helpful = List<Route>()

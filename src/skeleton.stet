@@ -7,7 +7,7 @@ import ./groupings {
   TreeCount, crosses, crossing, is_coarser, is_weak_spot, is_worst, lack, shortfall,
 }
 import ./masks { Villages }
-import ./network { Ends, Network, is_grouping_of }
+import ./network { Ends, Network, groups_are_few, is_grouping_of }
 import ./verdict { Verdict }
 
 // Only the links that helped are kept, so the network has room for any number to be offered. A link

@@ -13,6 +13,9 @@ pub type RouteNumber = Int where 0 <= it < max_routes
 // first.
 pub data Route { number: RouteNumber, ends: Ends, cost: Cost }
 
+// Orders routes by their cost, and then by their line.
+pub fn Route.rank(self) -> Int { @cost * max_routes + @number }
+
 pub type Survey { pub readonly map: VillageMap, pub readonly routes: List<Route> }
   claim are_routes_on(@map.network, @routes)
 

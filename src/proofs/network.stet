@@ -336,3 +336,16 @@ pub proof fn split_is_grouping(
     unfold is_in_just_one(split, village)
   }
 }
+
+pub proof fn groups_are_few(village_count: Int, groups: [Villages]) {
+  require is_grouping_of(village_count, groups)
+  claim groups.size <= village_count
+
+  prove every j in 0..groups.size {
+    every i in 0..j { groups[i].lowest() != groups[j].lowest() }
+  } by {
+    prove is_in_just_one(groups, groups[j].lowest())
+  }
+
+  pigeonhole_in_range(groups, group => group.lowest(), 0, village_count)
+}

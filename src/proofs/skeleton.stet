@@ -46,7 +46,7 @@ proof fn Skeleton.gains(self, ends: Ends, network: Network, groups: [Villages]) 
   claim shortfall(villages, network.ends, @trees) == shortfall(villages, @network.ends, @trees) - 1
   claim is_coarser(groups, @groups)
 
-  groupings.groups_are_few(villages, groups)
+  groups_are_few(villages, groups)
   groupings.no_grouping_lacks_more(villages, network.ends, @trees, @groups)
   groupings.no_grouping_lacks_more(villages, @network.ends, @trees, groups)
   prove lack(network.ends, @trees, @groups) == lack(@network.ends, @trees, @groups) - 1
