@@ -3,7 +3,7 @@
 import ./groupings { TreeCount, crosses, crossing, lack, shortfall }
 import ./masks { Villages }
 import ./network { Ends, Network, is_grouping_of }
-import ./survey { Route, max_routes }
+import ./survey { Route, are_routes_on, max_routes }
 
 // Some of the routes, each once at most, in the order of their lines.
 pub spec fn is_choice(choice: [Route], routes: [Route]) -> Bool {
@@ -110,6 +110,33 @@ pub proof fn order_is_ignored(network: Network, choice: [Route], other: [Route])
   each_route_helps_once(network, choice, other, 2)
   each_route_helps_once(network, other, choice, 1)
   each_route_helps_once(network, other, choice, 2)
+}
+
+// Any of the routes make a choice, once they're in the order of their lines.
+pub proof fn line_order_is_a_choice(network: Network, routes: [Route], picked: [Route]) {
+  spec choice = routes.filter(route => picked.has(route))
+
+  require are_routes_on(network, routes),
+    is_set(picked),
+    every route in picked { routes.has(route) }
+
+  claim is_choice(choice, routes) and is_permutation(choice, picked)
+  claim price(choice) == price(picked)
+
+  filter_is(routes, route => picked.has(route))
+  prove is_choice(choice, routes)
+  prove is_set(choice)
+  prove every route in choice + picked { choice.count_of(route) == picked.count_of(route) } by {
+    set_has_one(choice, route)
+    set_has_one(picked, route)
+  }
+
+  permutation_sum(choice, picked, route => route.cost)
+}
+
+proof fn set_has_one(choice: [Route], route: Route) {
+  require is_set(choice)
+  claim choice.count_of(route) == Int(choice.has(route))
 }
 
 pub proof fn safe_is_one_piece(network: Network, choice: [Route]) {

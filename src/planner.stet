@@ -1,7 +1,14 @@
 // Chooses the routes that do the most for a map, within a budget.
+part proofs/planner
+
+import ./choices {
+  beats, count_from, is_allowed, is_choice, is_safe_with, is_set, links_with, outweighs, price,
+  short_by,
+}
+import ./groupings { TreeCount }
 import ./network { Network }
 import ./skeleton { Skeleton }
-import ./survey { Route, max_routes }
+import ./survey { Route, are_routes_on, max_routes }
 
 // What it takes to make the map safe.
 pub type Outlook =
@@ -12,51 +19,115 @@ pub type Outlook =
 
 pub data Proposal { routes: List<Route>, outlook: Outlook }
 
+// The routes that help, from the cheapest, and how many links short the map is with them all. A
+// spare helps without joining two pieces.
+data Shortlist { joining: List<Route>, spares: List<Route>, shortfall: Int }
+
 // The links of one tree form a matroid, and so do those of two. So the best way to gain any number
-// of either is to go through the routes from the cheapest, and take each one that helps. A route
-// that joins two pieces helps two trees as well, and those get the budget first. What's left of it
-// goes on the others that help, which are the spares.
-pub fn propose(network: Network, routes: [Route], budget: Int?) -> Proposal {
-  by_cost = routes.sorted_by(route => route.rank())
-  var one_tree = Skeleton.of(network, 1), two_trees = Skeleton.of(network, 2)
-  joining = keep_helpful(edit one_tree, by_cost)
-  helpful = keep_helpful(edit two_trees, by_cost)
+// of either is to go through the routes from the cheapest, and take each one that helps. Those that
+// join pieces get the budget first, and what's left of it goes on the spares.
+pub fn propose(network: Network, routes: [Route], budget: Size?) -> Proposal {
+  proved require are_routes_on(network, routes)
+  claim never panics
+  claim terminates
+  claim is_allowed(result.routes, routes, budget) and result.routes.size <= routes.size
 
-  limit = budget else cost_of(helpful)
-  joins = affordable(joining, limit)
-  spares = affordable(helpful.filter(route => not joining.has(route)), limit - cost_of(joins))
+  by_rank = routes.sorted_by(route => route.rank())
+  shortlist = shortlist_of(network, by_rank)
+  full_cost = cost_of(shortlist.joining) + cost_of(shortlist.spares)
+  limit = budget else full_cost
+  joins = affordable(shortlist.joining, limit)
+  spares = affordable(shortlist.spares, limit - cost_of(joins))
 
-  outlook: Outlook = if two_trees.shortfall() > 0 {
-    :out_of_reach(two_trees.shortfall())
-  } else if helpful.is_empty() {
+  outlook: Outlook = if shortlist.shortfall > 0 {
+    :out_of_reach(shortlist.shortfall)
+  } else if shortlist.joining.is_empty() and shortlist.spares.is_empty() {
     :already_safe
-  } else if cost_of(helpful) <= limit {
+  } else if full_cost <= limit {
     :made_safe
   } else {
-    :needs_budget(cost_of(helpful))
+    :needs_budget(full_cost)
   }
 
-  Proposal { routes: (joins + spares).sorted_by(route => route.number), outlook }
+  picked = joins + spares
+  chosen = routes.filter(route => picked.has(route))
+  proof {
+    permutation_has_same_items(by_rank, routes)
+    picks_are_a_set(shortlist, network, by_rank, joins.size, spares.size)
+    choices.line_order_is_a_choice(network, routes, picked)
+  }
+
+  Proposal { routes: chosen, outlook }
 }
 
-pub fn cost_of(routes: [Route]) -> Int { routes.sum(route => route.cost) }
+pub fn cost_of(routes: [Route]) -> Size {
+  proved require routes.size <= max_routes
+  claim never panics
+  claim result == price(routes)
 
-fn keep_helpful(edit skeleton: Skeleton, routes: [Route]) -> List<Route> {
-  var helpful = List<Route>()
-  for route in routes {
-    if skeleton.offer(route.ends) { helpful.push(route) }
+  routes.sum(route => route.cost)
+}
+
+fn shortlist_of(network: Network, by_rank: [Route]) -> Shortlist {
+  proved require is_rising(by_rank), by_rank.size <= max_routes
+  proved require every route in by_rank {
+    route.ends.from < network.village_count and route.ends.to < network.village_count
   }
 
-  helpful
+  claim never panics
+  claim terminates
+  claim is_shortlist(result, network, by_rank)
+
+  var one_tree = Skeleton.of(network, 1), two_trees = Skeleton.of(network, 2)
+  var joining = List<Route>(), spares = List<Route>()
+  spec var helpful = List<Route>()
+  proof {
+    start_tracking(one_tree, network)
+    start_tracking(two_trees, network)
+  }
+
+  for done, route in by_rank {
+    invariant one_tree.trees == 1 and two_trees.trees == 2
+    invariant one_tree.network.village_count == network.village_count
+      and two_trees.network.village_count == network.village_count
+    invariant tracks(one_tree, network, by_rank[..done], joining)
+    invariant tracks(two_trees, network, by_rank[..done], helpful)
+    invariant is_permutation(joining + spares, helpful) and is_drawn_from(spares, by_rank[..done])
+    invariant helpful.size <= done and joining.size + spares.size == helpful.size
+
+    spec (one_before, two_before) = (one_tree, two_trees)
+    joins = one_tree.offer(route.ends)
+    helps = two_trees.offer(route.ends)
+    proof {
+      joining_is_helpful(one_before, two_before, network, by_rank[..done], joining, helpful, route)
+      keep_tracking(one_before, one_tree, network, by_rank, done, joining)
+      keep_tracking(two_before, two_trees, network, by_rank, done, helpful)
+      keep_drawing(spares, by_rank, done)
+    }
+
+    spec helpful = if helps { helpful + [route] } else { helpful }
+    if joins { joining.push(route) } else if helps { spares.push(route) }
+  }
+
+  shortlist = Shortlist { joining, spares, shortfall: two_trees.shortfall() }
+  proof finish_tracking(one_tree, two_trees, network, by_rank, helpful, shortlist)
+  shortlist
 }
 
 // Returns as many of the first routes as the budget pays for.
-fn affordable(routes: [Route], budget: Int) -> List<Route> {
+fn affordable(routes: [Route], budget: Int) -> [Route] {
+  proved require budget >= 0
+  claim never panics
+  claim terminates
+  claim is_most_affordable(routes, result.size, budget) and result == routes[..result.size]
+
   var left = budget
   for count, route in routes {
-    if route.cost > left { return copy routes[..count] }
+    invariant left >= 0 and left == budget - price(routes[..count])
+
+    if route.cost > left { return routes[..count] }
     left -= route.cost
   }
 
-  copy routes
+  routes
 }

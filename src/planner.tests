@@ -3,7 +3,7 @@ import ./model { Choice, Plan, Quote }
 import ./network { Ends }
 import ./survey { Cost }
 
-fn proposal_for(plan: Plan, quotes: [Quote], budget: Int?) -> Proposal {
+fn proposal_for(plan: Plan, quotes: [Quote], budget: Size?) -> Proposal {
   routes = List.filled_by(quotes.size, number => {
     (from, to) = quotes[number].pair
     Route { number, ends: Ends { from, to }, cost: Cost(quotes[number].cost) }
@@ -32,7 +32,7 @@ test "at every budget that matters, it takes the best of all the choices" (seed:
   quotes = model.random_quotes(edit rng, plan.villages, rng.below(9))
   choices = plan.ranked_choices(quotes)
 
-  var budgets: List<Int?> = [none]
+  var budgets: List<Size?> = [none]
   for cost in Set.of(choices.map(choice => choice.cost)) {
     budgets.append([cost, max(cost - 1, 0)])
   }

@@ -6,6 +6,7 @@ import ./game { Game }
 import ./masks { Link, Links, Villages, max_links }
 import ./network { Ends }
 import ./planner { Proposal }
+import ./survey
 import ./verdict { Verdict }
 import ./village_map { VillageMap }
 
@@ -54,6 +55,11 @@ pub fn suggest(map: VillageMap) -> Text {
 
 // Says what to build, and then checks the planned map, which already has those routes.
 pub fn plan(planned: VillageMap, proposal: Proposal) -> Text {
+  proved require proposal.routes.size <= survey.max_routes
+  proved require every route in proposal.routes {
+    route.ends.from < planned.names.size and route.ends.to < planned.names.size
+  }
+
   var text = "Build nothing.\n"
   if not proposal.routes.is_empty() {
     text = "Build {proposal.routes.size.with_noun("route", "routes")}, "

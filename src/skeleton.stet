@@ -45,7 +45,9 @@ pub fn Skeleton.of(map: Network, trees: TreeCount) -> Skeleton {
     invariant skeleton.trees == trees and skeleton.network.village_count == map.village_count
     invariant skeleton.stands_for(map.ends[..done])
 
+    spec earlier = skeleton
     _ = skeleton.offer(ends)
+    proof { skeleton.carries_over(earlier, ends, map.ends[..done]) }
     prove map.ends[..done + 1] == map.ends[..done] + [ends]
   }
 
@@ -57,27 +59,29 @@ pub fn Skeleton.offer(edit self, ends: Ends) -> Bool {
   proved require ends.from < @network.village_count, ends.to < @network.village_count
   claim never panics
   claim terminates
-  claim @trees == old @trees and @network.village_count == old @network.village_count
-  claim result == (old self).is_helped_by(ends) and (result or identical(self, old self))
-  claim @shortfall() == (old self).shortfall() - Int(result)
-  claim every links: List<Ends> {
-    if (old self).stands_for(links) { @stands_for(links + [ends]) }
-  }
+  claim result == (old self).is_helped_by(ends) and @is_after(old self, ends)
 
-  if not @groups.any(group => group.has(ends.from) != group.has(ends.to)) {
-    proof { @ignores(ends) }
-    return false
-  }
+  if not @groups.any(group => group.has(ends.from) != group.has(ends.to)) { return false }
 
   proof { @has_room(ends) }
   @network.add_link(ends)
   @groups = groups_of(@network, @trees)
   proof { (old self).gains(ends, @network, @groups) }
-  proof { (old self).keeps(ends, self) }
   true
 }
 
 pub spec fn Skeleton.is_helped_by(self, ends: Ends) -> Bool { crosses(ends, @groups) }
+
+// This is the earlier skeleton, once it has been offered the link.
+pub spec fn Skeleton.is_after(self, earlier: Skeleton, ends: Ends) -> Bool {
+  @trees == earlier.trees
+    and @network.village_count == earlier.network.village_count
+    and if earlier.is_helped_by(ends) {
+      @network.ends == earlier.network.ends + [ends] and is_coarser(@groups, earlier.groups)
+    } else {
+      identical(self, earlier)
+    }
+}
 
 // Returns how many more links the trees need.
 pub fn Skeleton.shortfall(self) -> Int {

@@ -23,16 +23,6 @@ proof fn Skeleton.has_room(self, ends: Ends) {
   claim @network.ends.size <= 2 * @network.village_count
 }
 
-proof fn Skeleton.ignores(self, ends: Ends) {
-  require not crosses(ends, @groups)
-  claim every links: List<Ends> {
-    if @stands_for(links) { @stands_for(links + [ends]) }
-  } by {
-    unfold @stands_for(links)
-    unfold @stands_for(links + [ends])
-  }
-}
-
 // Any grouping that lacked as much with the new link would have split none of the old groups, so
 // the link runs between its groups too. The old groups lack one fewer, so they're still the worst.
 proof fn Skeleton.gains(self, ends: Ends, network: Network, groups: [Villages]) {
@@ -56,14 +46,13 @@ proof fn Skeleton.gains(self, ends: Ends, network: Network, groups: [Villages]) 
   prove is_worst(villages, network.ends, @trees, @groups)
 }
 
-proof fn Skeleton.keeps(self, ends: Ends, next: Skeleton) {
-  require next.network.ends == @network.ends + [ends], is_coarser(next.groups, @groups)
-  claim every links: List<Ends> {
-    if @stands_for(links) { next.stands_for(links + [ends]) }
-  } by {
-    unfold @stands_for(links)
-    unfold next.stands_for(links + [ends])
-  }
+// Groups only ever merge, so a link that was forgotten stays inside one.
+pub proof fn Skeleton.carries_over(self, earlier: Skeleton, ends: Ends, links: [Ends]) {
+  require @is_after(earlier, ends), earlier.stands_for(links)
+  claim @stands_for(links + [ends])
+
+  unfold earlier.stands_for(links)
+  unfold @stands_for(links + [ends])
 }
 
 // The links that were forgotten make no difference.
