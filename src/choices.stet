@@ -97,6 +97,22 @@ proof fn crossing_adds_up(network: Network, choice: [Route], groups: [Villages])
     == crossing(network.ends, groups) + choice.count(route => crosses(route.ends, groups))
 }
 
+pub proof fn order_beats_nothing(
+  network: Network,
+  rival: [Route],
+  choice: [Route],
+  other: [Route],
+) {
+  require is_set(other), is_permutation(choice, other), not beats(network, rival, other)
+  claim not beats(network, rival, choice)
+
+  order_is_ignored(network, choice, other)
+  permutation_has_same_items(choice, other)
+  permutation_sum(choice, other, route => route.cost)
+  permutation_size(choice, other)
+  prove has_earlier_line(rival, choice) == has_earlier_line(rival, other)
+}
+
 pub proof fn order_is_ignored(network: Network, choice: [Route], other: [Route]) {
   require is_set(other), is_permutation(choice, other)
   claim short_by(network, choice, 1) == short_by(network, other, 1)
@@ -139,7 +155,26 @@ proof fn set_has_one(choice: [Route], route: Route) {
   claim choice.count_of(route) == Int(choice.has(route))
 }
 
-pub proof fn safe_is_one_piece(network: Network, choice: [Route]) {
+pub proof fn unbeaten_is_safe_for_least(
+  network: Network,
+  routes: [Route],
+  budget: Size?,
+  chosen: [Route],
+) {
+  require every rival: List<Route> {
+    if is_allowed(rival, routes, budget) { not beats(network, rival, chosen) }
+  }
+
+  claim every rival: List<Route> {
+    if is_allowed(rival, routes, budget) and is_safe_with(network, rival) {
+      is_safe_with(network, chosen) and price(chosen) <= price(rival)
+    }
+  } by {
+    safe_is_one_piece(network, rival)
+  }
+}
+
+proof fn safe_is_one_piece(network: Network, choice: [Route]) {
   claim short_by(network, choice, 1) <= short_by(network, choice, 2)
 
   links = links_with(network, choice)

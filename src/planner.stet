@@ -31,6 +31,16 @@ pub fn propose(network: Network, routes: [Route], budget: Size?) -> Proposal {
   claim never panics
   claim terminates
   claim is_allowed(result.routes, routes, budget) and result.routes.size <= routes.size
+  claim every rival: List<Route> {
+    if is_allowed(rival, routes, budget) { not beats(network, rival, result.routes) }
+  }
+
+  // The harm that a plan must never do: leave the map unsafe, or pay too much for its safety.
+  claim every rival: List<Route> {
+    if is_allowed(rival, routes, budget) and is_safe_with(network, rival) {
+      is_safe_with(network, result.routes) and price(result.routes) <= price(rival)
+    }
+  }
 
   by_rank = routes.sorted_by(route => route.rank())
   shortlist = shortlist_of(network, by_rank)
@@ -55,6 +65,8 @@ pub fn propose(network: Network, routes: [Route], budget: Size?) -> Proposal {
     permutation_has_same_items(by_rank, routes)
     picks_are_a_set(shortlist, network, by_rank, joins.size, spares.size)
     choices.line_order_is_a_choice(network, routes, picked)
+    picks_are_best(shortlist, network, routes, by_rank, budget, joins.size, spares.size, chosen)
+    choices.unbeaten_is_safe_for_least(network, routes, budget, chosen)
   }
 
   Proposal { routes: chosen, outlook }

@@ -221,3 +221,297 @@ proof fn picks_are_a_set(
   require is_shortlist(shortlist, network, routes), shortlist.can_pick(joins, spares)
   claim is_set_of(shortlist.picks(joins, spares), routes)
 }
+
+// Leaving out some of the kept routes loses at most one link for each.
+proof fn picks_do_their_share(
+  shortlist: Shortlist,
+  network: Network,
+  routes: [Route],
+  joins: Int,
+  spares: Int,
+) {
+  require is_shortlist(shortlist, network, routes), shortlist.can_pick(joins, spares)
+
+  spec picks = shortlist.picks(joins, spares)
+  claim short_by(network, picks, 1) <= short_by(network, [], 1) - joins
+  claim short_by(network, picks, 2) <= short_by(network, [], 2) - joins - spares
+
+  helpful = shortlist.joining + shortlist.spares
+  unfold is_greedy(network, 1, routes, shortlist.joining)
+  unfold is_greedy(network, 2, routes, helpful)
+  few_are_left_out(shortlist.joining, joins, picks)
+  few_are_left_out(shortlist.spares, spares, picks)
+  choices.each_route_helps_once(network, shortlist.joining, picks, 1)
+  choices.each_route_helps_once(network, helpful, picks, 2)
+}
+
+proof fn few_are_left_out(kept: [Route], count: Int, picks: [Route]) {
+  require 0 <= count <= kept.size, every route in kept[..count] { picks.has(route) }
+  claim kept.count(route => not picks.has(route)) <= kept.size - count
+
+  prove kept[..count].count(route => not picks.has(route)) == 0
+  prove kept == kept[..count] + kept[count..]
+}
+
+// A rival's routes below the rank do no more than the kept ones there, and each of its others makes
+// up for one link at most.
+proof fn rival_is_bounded(
+  network: Network,
+  trees: TreeCount,
+  routes: [Route],
+  kept: [Route],
+  rival: [Route],
+  rank: Int,
+) {
+  require is_greedy(network, trees, routes, kept), is_set_of(rival, routes)
+  claim short_by(network, [], trees) - short_by(network, rival, trees)
+    <= count_below(kept, rank) + count_from(rival, rank)
+
+  cheaper = cheaper_than(routes, rank)
+  unfold is_greedy(network, trees, routes, kept)
+  prove short_by(network, cheaper, trees) == short_by(network, [], trees) - count_below(kept, rank)
+  filter_is(routes, route => route.rank() < rank)
+  choices.each_route_helps_once(network, rival, cheaper, trees)
+  prove rival.count(route => not cheaper.has(route)) <= count_from(rival, rank)
+}
+
+proof fn rival_is_no_better_than_all(
+  network: Network,
+  trees: TreeCount,
+  routes: [Route],
+  kept: [Route],
+  rival: [Route],
+) {
+  require is_greedy(network, trees, routes, kept), is_set_of(rival, routes)
+  claim short_by(network, [], trees) - short_by(network, rival, trees) <= kept.size
+
+  unfold is_greedy(network, trees, routes, kept)
+  choices.each_route_helps_once(network, rival, routes, trees)
+  prove rival.count(route => not routes.has(route)) == 0
+}
+
+// All that come after the first few are at this rank or above it.
+spec fn rest_is_from(kept: [Route], count: Int, rank: Int) -> Bool {
+  require 0 <= count <= kept.size
+
+  count == kept.size or kept[count].rank() >= rank
+}
+
+proof fn count_the_first(kept: [Route], count: Int, rank: Int) {
+  require is_rising(kept), 0 <= count <= kept.size
+  claim count_from(kept[..count], rank) >= 0
+  claim if rest_is_from(kept, count, rank) {
+    count_from(kept[..count], rank) == count - count_below(kept, rank)
+  }
+
+  claim count_from(kept[..count], rank) == 0
+    or (count > 0 and kept[count - 1].rank() >= rank and rest_is_from(kept, count, rank))
+
+  prove kept == kept[..count] + kept[count..]
+  prove count_from(kept[..count], rank) + count_below(kept[..count], rank) == count
+
+  if rest_is_from(kept, count, rank) { prove count_below(kept[count..], rank) == 0 }
+}
+
+// To gain as much as the first few routes that join pieces, a rival has to outweigh them.
+proof fn rival_outweighs_joins(
+  shortlist: Shortlist,
+  network: Network,
+  routes: [Route],
+  rival: [Route],
+  joins: Int,
+) {
+  require is_shortlist(shortlist, network, routes),
+    is_set_of(rival, routes),
+    0 <= joins <= shortlist.joining.size,
+    short_by(network, rival, 1) <= short_by(network, [], 1) - joins
+  claim every rank: Int {
+    count_from(rival, rank) >= count_from(shortlist.joining[..joins], rank)
+  } by {
+    rival_is_bounded(network, 1, routes, shortlist.joining, rival, rank)
+    count_the_first(shortlist.joining, joins, rank)
+  }
+}
+
+// The same goes for picks with spares, so long as no spare was picked above a join that wasn't. If
+// the picks are just the first of all the routes that help, it's enough to be as few links short.
+proof fn rival_outweighs_picks(
+  shortlist: Shortlist,
+  network: Network,
+  routes: [Route],
+  rival: [Route],
+  joins: Int,
+  spares: Int,
+) {
+  require is_shortlist(shortlist, network, routes),
+    is_set_of(rival, routes),
+    shortlist.can_pick(joins, spares),
+    short_by(network, rival, 2) <= short_by(network, [], 2) - joins - spares,
+    spares == 0 or rest_is_from(shortlist.joining, joins, shortlist.spares[spares - 1].rank()),
+    joins == 0
+      or rest_is_from(shortlist.spares, spares, shortlist.joining[joins - 1].rank())
+      or short_by(network, rival, 1) <= short_by(network, [], 1) - joins
+  claim outweighs(rival, shortlist.picks(joins, spares))
+
+  helpful = shortlist.joining + shortlist.spares
+  prove every rank: Int {
+    count_from(rival, rank) >= count_from(shortlist.picks(joins, spares), rank)
+  } by {
+    rival_is_bounded(network, 1, routes, shortlist.joining, rival, rank)
+    rival_is_bounded(network, 2, routes, helpful, rival, rank)
+    count_the_first(shortlist.joining, joins, rank)
+    count_the_first(shortlist.spares, spares, rank)
+    prove count_below(helpful, rank)
+      == count_below(shortlist.joining, rank) + count_below(shortlist.spares, rank)
+    prove count_from(shortlist.picks(joins, spares), rank)
+      == count_from(shortlist.joining[..joins], rank) + count_from(shortlist.spares[..spares], rank)
+  }
+}
+
+// The budget went on the routes that join pieces, and then on the spares.
+spec fn Shortlist.spends(self, limit: Int, joins: Int, spares: Int) -> Bool {
+  is_most_affordable(@joining, joins, limit)
+    and is_most_affordable(@spares, spares, limit - price(@joining[..joins]))
+}
+
+proof fn price_of_one_more(kept: [Route], count: Int) {
+  require 0 <= count <= kept.size
+  claim 0 <= price(kept[..count]) <= price(kept)
+  claim if count < kept.size {
+    price(kept[..count + 1]) == price(kept[..count]) + kept[count].cost
+      and price(kept[..count + 1]) <= price(kept)
+  }
+}
+
+// A spare was paid for out of what the next join didn't fit in.
+proof fn spares_are_cheaper(shortlist: Shortlist, limit: Int, joins: Int, spares: Int) {
+  require shortlist.spends(limit, joins, spares)
+  claim spares == 0 or rest_is_from(shortlist.joining, joins, shortlist.spares[spares - 1].rank())
+
+  if spares > 0 { price_of_one_more(shortlist.spares, spares - 1) }
+}
+
+proof fn fewer_pieces_cost_more(
+  shortlist: Shortlist,
+  network: Network,
+  routes: [Route],
+  rival: [Route],
+  limit: Int,
+  joins: Int,
+) {
+  require is_shortlist(shortlist, network, routes),
+    is_set_of(rival, routes),
+    is_most_affordable(shortlist.joining, joins, limit),
+    short_by(network, rival, 1) < short_by(network, [], 1) - joins
+  claim joins < shortlist.joining.size and price(rival) > limit
+
+  rival_is_no_better_than_all(network, 1, routes, shortlist.joining, rival)
+  rival_outweighs_joins(shortlist, network, routes, rival, joins + 1)
+  choices.heavier_costs_more(rival, shortlist.joining[..joins + 1])
+  price_of_one_more(shortlist.joining, joins)
+}
+
+// To be fewer links short, a rival has to outweigh the picks and the next route that helps.
+proof fn less_short_costs_more(
+  shortlist: Shortlist,
+  network: Network,
+  routes: [Route],
+  rival: [Route],
+  limit: Int,
+  joins: Int,
+  spares: Int,
+) {
+  require is_shortlist(shortlist, network, routes),
+    is_set_of(rival, routes),
+    shortlist.spends(limit, joins, spares),
+    short_by(network, rival, 1) <= short_by(network, [], 1) - joins,
+    short_by(network, rival, 2) < short_by(network, [], 2) - joins - spares
+  claim (joins < shortlist.joining.size or spares < shortlist.spares.size) and price(rival) > limit
+
+  rival_is_no_better_than_all(network, 2, routes, shortlist.joining + shortlist.spares, rival)
+  spares_are_cheaper(shortlist, limit, joins, spares)
+  price_of_one_more(shortlist.joining, joins)
+  price_of_one_more(shortlist.spares, spares)
+  if spares < shortlist.spares.size
+      and rest_is_from(shortlist.joining, joins, shortlist.spares[spares].rank()) {
+    rival_outweighs_picks(shortlist, network, routes, rival, joins, spares + 1)
+    choices.heavier_costs_more(rival, shortlist.picks(joins, spares + 1))
+  } else {
+    rival_outweighs_picks(shortlist, network, routes, rival, joins + 1, spares)
+    choices.heavier_costs_more(rival, shortlist.picks(joins + 1, spares))
+  }
+}
+
+proof fn rival_beats_no_picks(
+  shortlist: Shortlist,
+  network: Network,
+  routes: [Route],
+  rival: [Route],
+  limit: Int,
+  joins: Int,
+  spares: Int,
+) {
+  require is_shortlist(shortlist, network, routes),
+    is_set_of(rival, routes),
+    shortlist.spends(limit, joins, spares),
+    price(rival) <= limit or (joins == shortlist.joining.size and spares == shortlist.spares.size)
+
+  spec picks = shortlist.picks(joins, spares)
+  claim not beats(network, rival, picks)
+
+  picks_do_their_share(shortlist, network, routes, joins, spares)
+  if short_by(network, rival, 1) > short_by(network, picks, 1) { return }
+  if short_by(network, rival, 1) < short_by(network, picks, 1) {
+    fewer_pieces_cost_more(shortlist, network, routes, rival, limit, joins)
+  } else if short_by(network, rival, 2) < short_by(network, picks, 2) {
+    less_short_costs_more(shortlist, network, routes, rival, limit, joins, spares)
+  } else if short_by(network, rival, 2) == short_by(network, picks, 2) {
+    spares_are_cheaper(shortlist, limit, joins, spares)
+    rival_outweighs_picks(shortlist, network, routes, rival, joins, spares)
+    choices.heavier_costs_more(rival, picks)
+    picks_are_a_set(shortlist, network, routes, joins, spares)
+    if price(rival) == price(picks) and rival.size == picks.size {
+      choices.heavier_loses_a_tie(rival, picks)
+    }
+  }
+}
+
+proof fn enough_buys_all(shortlist: Shortlist, limit: Int, joins: Int, spares: Int) {
+  require shortlist.spends(limit, joins, spares)
+  claim (price(shortlist.joining) + price(shortlist.spares) <= limit)
+    == (joins == shortlist.joining.size and spares == shortlist.spares.size)
+
+  price_of_one_more(shortlist.joining, joins)
+  price_of_one_more(shortlist.spares, spares)
+}
+
+proof fn picks_are_best(
+  shortlist: Shortlist,
+  network: Network,
+  routes: [Route],
+  by_rank: [Route],
+  budget: Size?,
+  joins: Int,
+  spares: Int,
+  chosen: [Route],
+) {
+  spec limit = if budget is some(amount) {
+    amount
+  } else {
+    price(shortlist.joining) + price(shortlist.spares)
+  }
+
+  require is_shortlist(shortlist, network, by_rank),
+    (every route in routes { by_rank.has(route) }),
+    shortlist.spends(limit, joins, spares),
+    is_permutation(chosen, shortlist.picks(joins, spares))
+
+  claim every rival: List<Route> {
+    if is_allowed(rival, routes, budget) { not beats(network, rival, chosen) }
+  } by {
+    enough_buys_all(shortlist, limit, joins, spares)
+    picks_are_a_set(shortlist, network, by_rank, joins, spares)
+    rival_beats_no_picks(shortlist, network, by_rank, rival, limit, joins, spares)
+    choices.order_beats_nothing(network, rival, chosen, shortlist.picks(joins, spares))
+  }
+}
