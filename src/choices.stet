@@ -31,6 +31,16 @@ pub spec fn is_safe_with(network: Network, choice: [Route]) -> Bool {
   short_by(network, choice, 2) == 0
 }
 
+// A choice that costs this much makes the map safe, and none does for less.
+pub spec fn is_least_for_safety(network: Network, routes: [Route], least: Int) -> Bool {
+  (any choice: List<Route> {
+    is_choice(choice, routes) and is_safe_with(network, choice) and price(choice) == least
+  })
+    and every choice: List<Route> {
+      if is_choice(choice, routes) and is_safe_with(network, choice) { price(choice) >= least }
+    }
+}
+
 // The first choice leaves fewer pieces, or else is fewer links short, or else costs less, or else
 // has fewer routes, or else has the earlier line.
 pub spec fn beats(network: Network, first: [Route], second: [Route]) -> Bool {

@@ -2,8 +2,8 @@
 part proofs/planner
 
 import ./choices {
-  beats, count_from, is_allowed, is_choice, is_safe_with, is_set, links_with, outweighs, price,
-  short_by,
+  beats, count_from, is_allowed, is_choice, is_least_for_safety, is_safe_with, is_set, links_with,
+  outweighs, price, short_by,
 }
 import ./groupings { TreeCount }
 import ./network { Network }
@@ -16,6 +16,20 @@ pub type Outlook =
   | made_safe
   | needs_budget(Int)  // the least that would do
   | out_of_reach(Int)  // how many links short it is with every route
+
+pub spec fn Outlook.is_true_of(self, network: Network, routes: [Route], chosen: [Route]) -> Bool {
+  match self {
+    :already_safe => is_safe_with(network, []) and chosen.is_empty()
+    :made_safe => not is_safe_with(network, [])
+      and is_safe_with(network, chosen)
+      and is_least_for_safety(network, routes, price(chosen))
+    :needs_budget(least) =>
+      not is_safe_with(network, chosen) and is_least_for_safety(network, routes, least)
+    :out_of_reach(shortfall) => not is_safe_with(network, chosen)
+      and 0 < shortfall
+      and shortfall == short_by(network, routes, 2)
+  }
+}
 
 pub data Proposal { routes: List<Route>, outlook: Outlook }
 
@@ -42,6 +56,8 @@ pub fn propose(network: Network, routes: [Route], budget: Size?) -> Proposal {
     }
   }
 
+  claim result.outlook.is_true_of(network, routes, result.routes)
+
   by_rank = routes.sorted_by(route => route.rank())
   shortlist = shortlist_of(network, by_rank)
   full_cost = cost_of(shortlist.joining) + cost_of(shortlist.spares)
@@ -67,6 +83,7 @@ pub fn propose(network: Network, routes: [Route], budget: Size?) -> Proposal {
     choices.line_order_is_a_choice(network, routes, picked)
     picks_are_best(shortlist, network, routes, by_rank, budget, joins.size, spares.size, chosen)
     choices.unbeaten_is_safe_for_least(network, routes, budget, chosen)
+    weigh_up_safety(shortlist, network, routes, by_rank, limit, joins.size, spares.size, chosen)
   }
 
   Proposal { routes: chosen, outlook }

@@ -515,3 +515,79 @@ proof fn picks_are_best(
     choices.order_beats_nothing(network, rival, chosen, shortlist.picks(joins, spares))
   }
 }
+
+// If the whole shortlist makes the map safe, then nothing does for less.
+proof fn shortlist_is_least(
+  shortlist: Shortlist,
+  network: Network,
+  routes: [Route],
+  by_rank: [Route],
+) {
+  spec helpful = shortlist.joining + shortlist.spares
+
+  require are_routes_on(network, routes),
+    is_permutation(by_rank, routes),
+    is_shortlist(shortlist, network, by_rank),
+    shortlist.shortfall == 0
+
+  claim is_least_for_safety(network, routes, price(helpful))
+
+  (joins, spares) = (shortlist.joining.size, shortlist.spares.size)
+  permutation_has_same_items(by_rank, routes)
+  unfold is_greedy(network, 2, by_rank, helpful)
+  prove shortlist.picks(joins, spares) == helpful
+  prove every rival: List<Route> {
+    if is_choice(rival, routes) and is_safe_with(network, rival) { price(rival) >= price(helpful) }
+  } by {
+    rival_outweighs_picks(shortlist, network, by_rank, rival, joins, spares)
+    choices.heavier_costs_more(rival, helpful)
+  }
+
+  whole = routes.filter(route => helpful.has(route))
+  choices.line_order_is_a_choice(network, routes, helpful)
+  choices.order_is_ignored(network, whole, helpful)
+  prove is_choice(whole, routes) and is_safe_with(network, whole) and price(whole) == price(helpful)
+}
+
+// The map is safe just when the whole shortlist is bought, and that's enough.
+proof fn weigh_up_safety(
+  shortlist: Shortlist,
+  network: Network,
+  routes: [Route],
+  by_rank: [Route],
+  limit: Int,
+  joins: Int,
+  spares: Int,
+  chosen: [Route],
+) {
+  spec full_cost = price(shortlist.joining) + price(shortlist.spares)
+
+  require are_routes_on(network, routes),
+    is_permutation(by_rank, routes),
+    is_shortlist(shortlist, network, by_rank),
+    shortlist.spends(limit, joins, spares),
+    is_permutation(chosen, shortlist.picks(joins, spares))
+
+  claim shortlist.shortfall == short_by(network, routes, 2)
+  claim short_by(network, [], 2)
+    == shortlist.shortfall + shortlist.joining.size + shortlist.spares.size
+  claim chosen.size == joins + spares
+  claim is_safe_with(network, chosen) == (shortlist.shortfall == 0 and full_cost <= limit)
+  claim if full_cost <= limit { price(chosen) == full_cost }
+  claim if shortlist.shortfall == 0 { is_least_for_safety(network, routes, full_cost) }
+
+  helpful = shortlist.joining + shortlist.spares
+  picks = shortlist.picks(joins, spares)
+  prove is_set(routes)
+  choices.order_is_ignored(network, by_rank, routes)
+  unfold is_greedy(network, 2, by_rank, helpful)
+  picks_are_a_set(shortlist, network, by_rank, joins, spares)
+  choices.order_is_ignored(network, chosen, picks)
+  permutation_size(chosen, picks)
+  permutation_sum(chosen, picks, route => route.cost)
+  picks_do_their_share(shortlist, network, by_rank, joins, spares)
+  choices.each_route_helps_once(network, picks, [], 2)
+  enough_buys_all(shortlist, limit, joins, spares)
+  prove price(helpful) == full_cost
+  if shortlist.shortfall == 0 { shortlist_is_least(shortlist, network, routes, by_rank) }
+}
