@@ -43,6 +43,12 @@ pub fn Survey.new(take map: VillageMap) -> Survey { Survey { map, routes: [] } }
 // Takes a route such as "Glen - Tor: 900", a blank line or a comment. A name can have a colon too,
 // so the cost follows the last one.
 pub fn Survey.add_line(edit self, line: [u8]) {
+  claim identical(@map, old @map) and (old @routes).is_prefix_of(@routes)
+  claim if fails { @routes.size == old @routes.size }
+  claim if succeeds {
+    @routes.size == old @routes.size + Int(village_map.content_of(line) is not none)
+  }
+
   text = village_map.content_of(line) else return
   (link, some(quote)) = text.cut_last(':') else fail BadRoute.bad_cost
   cost = parse_cost(unicode.trim(quote)) else fail BadRoute.bad_cost
