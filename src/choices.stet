@@ -60,7 +60,7 @@ pub spec fn has_earlier_line(first: [Route], second: [Route]) -> Bool {
   }
 }
 
-// Part of a choice, in any order.
+// No route is there twice, though they may be in any order.
 pub spec fn is_set(choice: [Route]) -> Bool { choice.all_distinct(route => route) }
 
 proof fn count_is_covered(choice: [Route], other: [Route], is_counted: fn(Route) -> Bool) {
@@ -69,8 +69,6 @@ proof fn count_is_covered(choice: [Route], other: [Route], is_counted: fn(Route)
     <= other.count(is_counted) + choice.count(route => is_counted(route) and not other.has(route))
 
   shared = choice.filter(route => is_counted(route) and other.has(route))
-  filter_is(other, is_counted)
-  filter_is(choice, route => is_counted(route) and other.has(route))
   pigeonhole(shared, route => route, other.filter(is_counted))
 }
 
@@ -88,7 +86,6 @@ pub proof fn each_route_helps_once(
 
   claim short_by(network, other, trees) <= short_by(network, choice, trees) + extra
 
-  groupings.some_grouping_lacks_as_much(villages, links_with(network, other), trees)
   prove every groups: List<Villages> {
     if is_grouping_of(villages, groups) {
       lack(links_with(network, other), trees, groups) <= short_by(network, choice, trees) + extra
@@ -97,7 +94,6 @@ pub proof fn each_route_helps_once(
     groupings.no_grouping_lacks_more(villages, links_with(network, choice), trees, groups)
     count_is_covered(choice, other, route => crosses(route.ends, groups))
     crossing_adds_up(network, choice, groups)
-    crossing_adds_up(network, other, groups)
     prove choice.count(route => crosses(route.ends, groups) and not other.has(route)) <= extra
   }
 }
@@ -117,10 +113,6 @@ pub proof fn order_beats_nothing(
   claim not beats(network, rival, choice)
 
   order_is_ignored(network, choice, other)
-  permutation_has_same_items(choice, other)
-  permutation_sum(choice, other, route => route.cost)
-  permutation_size(choice, other)
-  prove has_earlier_line(rival, choice) == has_earlier_line(rival, other)
 }
 
 pub proof fn order_is_ignored(network: Network, choice: [Route], other: [Route]) {
@@ -128,10 +120,8 @@ pub proof fn order_is_ignored(network: Network, choice: [Route], other: [Route])
   claim short_by(network, choice, 1) == short_by(network, other, 1)
   claim short_by(network, choice, 2) == short_by(network, other, 2)
 
-  permutation_distinct(choice, other, route => route)
-  permutation_has_same_items(choice, other)
   prove choice.count(route => not other.has(route)) == 0
-  prove other.count(route => not choice.has(route)) == 0
+
   each_route_helps_once(network, choice, other, 1)
   each_route_helps_once(network, choice, other, 2)
   each_route_helps_once(network, other, choice, 1)
@@ -149,15 +139,9 @@ pub proof fn line_order_is_a_choice(network: Network, routes: [Route], picked: [
   claim is_choice(choice, routes) and is_permutation(choice, picked)
   claim price(choice) == price(picked)
 
-  filter_is(routes, route => picked.has(route))
-  prove is_choice(choice, routes)
-  prove is_set(choice)
   prove every route in choice + picked { choice.count_of(route) == picked.count_of(route) } by {
     set_has_one(choice, route)
-    set_has_one(picked, route)
   }
-
-  permutation_sum(choice, picked, route => route.cost)
 }
 
 proof fn set_has_one(choice: [Route], route: Route) {
@@ -188,7 +172,6 @@ proof fn safe_is_one_piece(network: Network, choice: [Route]) {
   claim short_by(network, choice, 1) <= short_by(network, choice, 2)
 
   links = links_with(network, choice)
-  groupings.some_grouping_lacks_as_much(network.village_count, links, 1)
   prove every groups: List<Villages> {
     if is_grouping_of(network.village_count, groups) {
       lack(links, 1, groups) <= short_by(network, choice, 2)
@@ -207,7 +190,8 @@ pub spec fn outweighs(first: [Route], second: [Route]) -> Bool {
   every rank: Int { count_from(first, rank) >= count_from(second, rank) }
 }
 
-// What the routes cost, above this much each.
+// What the routes cost, above this much each. From one level to the next it drops by one for each
+// route that costs more, so counts of routes add up to their price.
 spec fn excess(choice: [Route], level: Int) -> Int {
   choice.sum(route => max(route.cost - level, 0))
 }
@@ -226,23 +210,13 @@ proof fn layers_add_up(first: [Route], second: [Route], low: Int, high: Int) {
   if low == high { return }
   layers_add_up(first, second, low, high - 1)
   excess_by_layers(first, high)
-  excess_by_layers(second, high)
-  prove count_from(first, high * max_routes) >= count_from(second, high * max_routes)
-}
-
-proof fn excess_at_the_ends(choice: [Route]) {
-  claim excess(choice, 0) == price(choice) and excess(choice, top_level) == 0
-  claim count_from(choice, 0) == choice.size
 }
 
 pub proof fn heavier_costs_more(first: [Route], second: [Route]) {
   require outweighs(first, second)
   claim price(first) >= price(second) and first.size >= second.size
 
-  excess_at_the_ends(first)
-  excess_at_the_ends(second)
   layers_add_up(first, second, 0, top_level)
-  prove count_from(first, 0) >= count_from(second, 0)
 }
 
 proof fn ties_are_level(first: [Route], second: [Route], level: Int) {
@@ -252,14 +226,11 @@ proof fn ties_are_level(first: [Route], second: [Route], level: Int) {
     0 <= level < top_level
   claim count_from(first, level * max_routes) == count_from(second, level * max_routes)
 
-  excess_at_the_ends(first)
-  excess_at_the_ends(second)
   if level == 0 { return }
   layers_add_up(first, second, 0, level - 1)
   layers_add_up(first, second, level, top_level)
   excess_by_layers(first, level)
   excess_by_layers(second, level)
-  prove count_from(first, level * max_routes) >= count_from(second, level * max_routes)
 }
 
 // If they tie, they have as many routes of each cost. So an earlier line of the first would leave
@@ -279,7 +250,6 @@ pub proof fn heavier_loses_a_tie(first: [Route], second: [Route]) {
     if every other in second { other.number > route.number or first.has(other) } {
       ties_are_level(first, second, route.cost)
       earlier_line_is_lighter(first, second, route)
-      prove count_from(first, route.rank() + 1) >= count_from(second, route.rank() + 1)
     }
   }
 }
@@ -297,11 +267,7 @@ proof fn earlier_line_is_lighter(first: [Route], second: [Route], route: Route) 
     > count_from(second, low) - count_from(second, high)
 
   both = second + [route]
-  distinct_push(second, route, other => other)
   count_is_covered(both, first, other => low <= other.rank() < high)
-  prove both.count(other => low <= other.rank() < high and not first.has(other)) == 0
   prove first.count(other => low <= other.rank() < high)
     == count_from(first, low) - count_from(first, high)
-  prove second.count(other => low <= other.rank() < high)
-    == count_from(second, low) - count_from(second, high)
 }

@@ -80,21 +80,7 @@ pub proof fn no_grouping_lacks_more(
   claim lack(links, trees, groups) <= shortfall(villages, links, trees)
 
   network.groups_are_few(villages, groups)
-  prove lacks(villages, links, trees, lack(links, trees, groups)) by {
-    unfold lacks(villages, links, trees, lack(links, trees, groups))
-  }
-
-  unfold shortfall(villages, links, trees)
-}
-
-pub proof fn some_grouping_lacks_as_much(villages: Int, links: [Ends], trees: TreeCount) {
-  spec most = shortfall(villages, links, trees)
-  claim most == 0 or any groups: List<Villages> {
-    is_grouping_of(villages, groups) and lack(links, trees, groups) == most
-  }
-
-  unfold shortfall(villages, links, trees)
-  unfold lacks(villages, links, trees, most)
+  prove lacks(villages, links, trees, lack(links, trees, groups))
 }
 
 // Villages that are together in the finer groups are together in these too.
@@ -169,7 +155,6 @@ proof fn side_splits_no_group(
   claim not (worst[at].has(ends.from) and worst[at].has(ends.to))
 
   if not (worst[at].has(ends.from) and worst[at].has(ends.to)) { return }
-  network.groups_are_few(villages, worst)
   split = split_by(worst, at, side)
   split_is_sound(villages, worst, at, side, ends)
   no_grouping_lacks_more(villages, links, trees, split)
@@ -205,9 +190,7 @@ proof fn split_is_sound(villages: Int, groups: [Villages], at: Int, side: Villag
 
   near = part_of(groups[at], side, true)
   far = part_of(groups[at], side, false)
-  prove (near.has(ends.from) and far.has(ends.to)) or (near.has(ends.to) and far.has(ends.from))
   network.split_is_grouping(villages, groups, at, near, far)
-  unfold split_by(groups, at, side)
 }
 
 proof fn mask_counts_crossing(network: Network, groups: [Villages]) {
@@ -243,10 +226,7 @@ pub proof fn pieces_are_the_weak_spot(network: Network) {
   network.between_pieces(network.all_links())
   network.spans_own_links(network.all_links())
   mask_counts_crossing(network, pieces)
-  prove every ends in network.ends { not crosses(ends, pieces) }
-  prove crossing(network.ends, pieces) == 0
   no_grouping_lacks_more(villages, network.ends, 1, pieces)
-  some_grouping_lacks_as_much(villages, network.ends, 1)
   prove every groups: List<Villages> {
     if is_grouping_of(villages, groups) { lack(network.ends, 1, groups) <= pieces.size - 1 }
   } by {
@@ -321,14 +301,12 @@ pub proof fn verdict_finds_the_weak_spot(verdict: Verdict) {
 
   verdict_covers_lack(verdict, verdict.groups)
   no_grouping_lacks_more(villages, links, 2, verdict.groups)
-  some_grouping_lacks_as_much(villages, links, 2)
   prove every groups: List<Villages> {
     if is_grouping_of(villages, groups) { lack(links, 2, groups) <= verdict.shortfall }
   } by {
     verdict_covers_lack(verdict, groups)
   }
 
-  prove shortfall(villages, links, 2) == verdict.shortfall
   prove every other: List<Villages> {
     if is_worst(villages, links, 2, other) { is_coarser(verdict.groups, other) }
   } by {

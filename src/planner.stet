@@ -78,8 +78,6 @@ pub fn propose(network: Network, routes: [Route], budget: Size?) -> Proposal {
   picked = joins + spares
   chosen = routes.filter(route => picked.has(route))
   proof {
-    permutation_has_same_items(by_rank, routes)
-    picks_are_a_set(shortlist, network, by_rank, joins.size, spares.size)
     choices.line_order_is_a_choice(network, routes, picked)
     picks_are_best(shortlist, network, routes, by_rank, budget, joins.size, spares.size, chosen)
     choices.unbeaten_is_safe_for_least(network, routes, budget, chosen)
@@ -110,19 +108,11 @@ fn shortlist_of(network: Network, by_rank: [Route]) -> Shortlist {
   var one_tree = Skeleton.of(network, 1), two_trees = Skeleton.of(network, 2)
   var joining = List<Route>(), spares = List<Route>()
   spec var helpful = List<Route>()
-  proof {
-    start_tracking(one_tree, network)
-    start_tracking(two_trees, network)
-  }
-
   for done, route in by_rank {
-    invariant one_tree.trees == 1 and two_trees.trees == 2
-    invariant one_tree.network.village_count == network.village_count
-      and two_trees.network.village_count == network.village_count
+    // Each list does as much as all the routes so far, and has none to spare.
     invariant tracks(one_tree, network, by_rank[..done], joining)
-    invariant tracks(two_trees, network, by_rank[..done], helpful)
+      and tracks(two_trees, network, by_rank[..done], helpful)
     invariant is_permutation(joining + spares, helpful) and is_drawn_from(spares, by_rank[..done])
-    invariant helpful.size <= done and joining.size + spares.size == helpful.size
 
     spec (one_before, two_before) = (one_tree, two_trees)
     joins = one_tree.offer(route.ends)
@@ -131,7 +121,6 @@ fn shortlist_of(network: Network, by_rank: [Route]) -> Shortlist {
       joining_is_helpful(one_before, two_before, network, by_rank[..done], joining, helpful, route)
       keep_tracking(one_before, one_tree, network, by_rank, done, joining)
       keep_tracking(two_before, two_trees, network, by_rank, done, helpful)
-      keep_drawing(spares, by_rank, done)
     }
 
     spec helpful = if helps { helpful + [route] } else { helpful }
@@ -152,8 +141,6 @@ fn affordable(routes: [Route], budget: Int) -> [Route] {
 
   var left = budget
   for count, route in routes {
-    invariant left >= 0 and left == budget - price(routes[..count])
-
     if route.cost > left { return routes[..count] }
     left -= route.cost
   }

@@ -40,15 +40,13 @@ pub fn Skeleton.of(map: Network, trees: TreeCount) -> Skeleton {
 
   network = Network.new(map.village_count)
   var skeleton = Skeleton { trees, groups: groups_of(network, trees), network }
-  proof { skeleton.stands_for_itself() }
   for done, ends in map.ends {
-    invariant skeleton.trees == trees and skeleton.network.village_count == map.village_count
+    // The links that didn't help are forgotten, but still accounted for.
     invariant skeleton.stands_for(map.ends[..done])
 
     spec earlier = skeleton
     _ = skeleton.offer(ends)
     proof { skeleton.carries_over(earlier, ends, map.ends[..done]) }
-    prove map.ends[..done + 1] == map.ends[..done] + [ends]
   }
 
   skeleton
@@ -63,7 +61,6 @@ pub fn Skeleton.offer(edit self, ends: Ends) -> Bool {
 
   if not @groups.any(group => group.has(ends.from) != group.has(ends.to)) { return false }
 
-  proof { @has_room(ends) }
   @network.add_link(ends)
   @groups = groups_of(@network, @trees)
   proof { (old self).gains(ends, @network, @groups) }

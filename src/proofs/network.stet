@@ -328,13 +328,6 @@ pub proof fn split_is_grouping(
 
   spec split = groups.with_item_at(at, near) + [far]
   claim is_grouping_of(village_count, split)
-
-  prove every village in 0..village_count { is_in_just_one(split, village) } by {
-    prove is_in_just_one(groups, village)
-    count_with(groups, at, near, group => group.has(village))
-    unfold is_in_just_one(groups, village)
-    unfold is_in_just_one(split, village)
-  }
 }
 
 pub proof fn groups_are_few(village_count: Int, groups: [Villages]) {

@@ -61,22 +61,6 @@ spec fn tracks(skeleton: Skeleton, network: Network, offered: [Route], kept: [Ro
     and is_greedy(network, skeleton.trees, offered, kept)
 }
 
-proof fn start_tracking(skeleton: Skeleton, network: Network) {
-  require skeleton.network.village_count == network.village_count, skeleton.stands_for(network.ends)
-  claim tracks(skeleton, network, [], [])
-
-  prove links_with(network, []) == network.ends
-
-  unfold tracks(skeleton, network, [], [])
-  unfold is_greedy(network, skeleton.trees, [], [])
-}
-
-proof fn keep_drawing(kept: [Route], by_rank: [Route], done: Int) {
-  require 0 <= done < by_rank.size, is_rising(by_rank), is_drawn_from(kept, by_rank[..done])
-  claim is_drawn_from(kept, by_rank[..done + 1])
-  claim is_drawn_from(kept + [by_rank[done]], by_rank[..done + 1])
-}
-
 proof fn keep_tracking(
   before: Skeleton,
   after: Skeleton,
@@ -95,18 +79,12 @@ proof fn keep_tracking(
   claim tracks(after, network, by_rank[..done + 1], now_kept)
 
   offered = by_rank[..done]
-  unfold tracks(before, network, offered, kept)
-  keep_drawing(kept, by_rank, done)
-  prove by_rank[..done + 1] == offered + [route]
-  prove links_with(network, offered + [route]) == links_with(network, offered) + [route.ends]
   prove links_with(network, kept + [route]) == links_with(network, kept) + [route.ends]
   after.carries_over(before, route.ends, links_with(network, offered))
-  after.carries_over(before, route.ends, links_with(network, kept))
   before.lacks_as_much(links_with(network, offered))
   after.lacks_as_much(links_with(network, offered + [route]))
   after.lacks_as_much(links_with(network, now_kept))
   stay_greedy(network, before.trees, offered, kept, route, before.is_helped_by(route.ends))
-  unfold tracks(after, network, by_rank[..done + 1], now_kept)
 }
 
 proof fn stay_greedy(
@@ -128,21 +106,14 @@ proof fn stay_greedy(
 
   claim is_greedy(network, trees, offered + [route], now_kept)
 
-  unfold is_greedy(network, trees, offered, kept)
   prove every rank: Int {
     short_by(network, cheaper_than(offered + [route], rank), trees)
       == short_by(network, [], trees) - count_below(now_kept, rank)
   } by {
     if route.rank() < rank {
       prove cheaper_than(offered + [route], rank) == offered + [route]
-      prove count_below(now_kept, rank) == now_kept.size
-    } else {
-      prove cheaper_than(offered + [route], rank) == cheaper_than(offered, rank)
-      prove count_below(now_kept, rank) == count_below(kept, rank)
     }
   }
-
-  unfold is_greedy(network, trees, offered + [route], now_kept)
 }
 
 proof fn joining_is_helpful(
@@ -159,8 +130,6 @@ proof fn joining_is_helpful(
     tracks(two_trees, network, offered, helpful)
   claim if one_tree.is_helped_by(route.ends) { two_trees.is_helped_by(route.ends) }
 
-  unfold tracks(one_tree, network, offered, joining)
-  unfold tracks(two_trees, network, offered, helpful)
   skeleton.joining_helps(one_tree, two_trees, links_with(network, offered), route.ends)
 }
 
@@ -184,16 +153,9 @@ proof fn finish_tracking(
 
   claim is_shortlist(shortlist, network, routes)
 
-  unfold tracks(one_tree, network, routes, shortlist.joining)
-  unfold tracks(two_trees, network, routes, helpful)
   two_trees.lacks_as_much(links_with(network, routes))
-  prove is_set(helpful)
   permutation_distinct(both, helpful, route => route)
-  permutation_size(both, helpful)
   choices.order_is_ignored(network, both, helpful)
-  prove every rank: Int { count_below(both, rank) == count_below(helpful, rank) }
-  unfold is_greedy(network, 2, routes, helpful)
-  unfold is_greedy(network, 2, routes, both)
 }
 
 // The first few of the routes that join pieces, and of the spares.
@@ -211,17 +173,6 @@ spec fn is_set_of(choice: [Route], routes: [Route]) -> Bool {
   is_set(choice) and every route in choice { routes.has(route) }
 }
 
-proof fn picks_are_a_set(
-  shortlist: Shortlist,
-  network: Network,
-  routes: [Route],
-  joins: Int,
-  spares: Int,
-) {
-  require is_shortlist(shortlist, network, routes), shortlist.can_pick(joins, spares)
-  claim is_set_of(shortlist.picks(joins, spares), routes)
-}
-
 // Leaving out some of the kept routes loses at most one link for each.
 proof fn picks_do_their_share(
   shortlist: Shortlist,
@@ -237,8 +188,6 @@ proof fn picks_do_their_share(
   claim short_by(network, picks, 2) <= short_by(network, [], 2) - joins - spares
 
   helpful = shortlist.joining + shortlist.spares
-  unfold is_greedy(network, 1, routes, shortlist.joining)
-  unfold is_greedy(network, 2, routes, helpful)
   few_are_left_out(shortlist.joining, joins, picks)
   few_are_left_out(shortlist.spares, spares, picks)
   choices.each_route_helps_once(network, shortlist.joining, picks, 1)
@@ -248,9 +197,6 @@ proof fn picks_do_their_share(
 proof fn few_are_left_out(kept: [Route], count: Int, picks: [Route]) {
   require 0 <= count <= kept.size, every route in kept[..count] { picks.has(route) }
   claim kept.count(route => not picks.has(route)) <= kept.size - count
-
-  prove kept[..count].count(route => not picks.has(route)) == 0
-  prove kept == kept[..count] + kept[count..]
 }
 
 // A rival's routes below the rank do no more than the kept ones there, and each of its others makes
@@ -268,7 +214,6 @@ proof fn rival_is_bounded(
     <= count_below(kept, rank) + count_from(rival, rank)
 
   cheaper = cheaper_than(routes, rank)
-  unfold is_greedy(network, trees, routes, kept)
   prove short_by(network, cheaper, trees) == short_by(network, [], trees) - count_below(kept, rank)
   filter_is(routes, route => route.rank() < rank)
   choices.each_route_helps_once(network, rival, cheaper, trees)
@@ -285,9 +230,7 @@ proof fn rival_is_no_better_than_all(
   require is_greedy(network, trees, routes, kept), is_set_of(rival, routes)
   claim short_by(network, [], trees) - short_by(network, rival, trees) <= kept.size
 
-  unfold is_greedy(network, trees, routes, kept)
   choices.each_route_helps_once(network, rival, routes, trees)
-  prove rival.count(route => not routes.has(route)) == 0
 }
 
 // All that come after the first few are at this rank or above it.
@@ -306,11 +249,6 @@ proof fn count_the_first(kept: [Route], count: Int, rank: Int) {
 
   claim count_from(kept[..count], rank) == 0
     or (count > 0 and kept[count - 1].rank() >= rank and rest_is_from(kept, count, rank))
-
-  prove kept == kept[..count] + kept[count..]
-  prove count_from(kept[..count], rank) + count_below(kept[..count], rank) == count
-
-  if rest_is_from(kept, count, rank) { prove count_below(kept[count..], rank) == 0 }
 }
 
 // To gain as much as the first few routes that join pieces, a rival has to outweigh them.
@@ -361,10 +299,6 @@ proof fn rival_outweighs_picks(
     rival_is_bounded(network, 2, routes, helpful, rival, rank)
     count_the_first(shortlist.joining, joins, rank)
     count_the_first(shortlist.spares, spares, rank)
-    prove count_below(helpful, rank)
-      == count_below(shortlist.joining, rank) + count_below(shortlist.spares, rank)
-    prove count_from(shortlist.picks(joins, spares), rank)
-      == count_from(shortlist.joining[..joins], rank) + count_from(shortlist.spares[..spares], rank)
   }
 }
 
@@ -383,7 +317,6 @@ proof fn price_of_one_more(kept: [Route], count: Int) {
   }
 }
 
-// A spare was paid for out of what the next join didn't fit in.
 proof fn spares_are_cheaper(shortlist: Shortlist, limit: Int, joins: Int, spares: Int) {
   require shortlist.spends(limit, joins, spares)
   claim spares == 0 or rest_is_from(shortlist.joining, joins, shortlist.spares[spares - 1].rank())
@@ -391,6 +324,7 @@ proof fn spares_are_cheaper(shortlist: Shortlist, limit: Int, joins: Int, spares
   if spares > 0 { price_of_one_more(shortlist.spares, spares - 1) }
 }
 
+// To leave fewer pieces, a rival has to outweigh one more join than the budget pays for.
 proof fn fewer_pieces_cost_more(
   shortlist: Shortlist,
   network: Network,
@@ -408,7 +342,6 @@ proof fn fewer_pieces_cost_more(
   rival_is_no_better_than_all(network, 1, routes, shortlist.joining, rival)
   rival_outweighs_joins(shortlist, network, routes, rival, joins + 1)
   choices.heavier_costs_more(rival, shortlist.joining[..joins + 1])
-  price_of_one_more(shortlist.joining, joins)
 }
 
 // To be fewer links short, a rival has to outweigh the picks and the next route that helps.
@@ -429,8 +362,6 @@ proof fn less_short_costs_more(
   claim (joins < shortlist.joining.size or spares < shortlist.spares.size) and price(rival) > limit
 
   rival_is_no_better_than_all(network, 2, routes, shortlist.joining + shortlist.spares, rival)
-  spares_are_cheaper(shortlist, limit, joins, spares)
-  price_of_one_more(shortlist.joining, joins)
   price_of_one_more(shortlist.spares, spares)
   if spares < shortlist.spares.size
       and rest_is_from(shortlist.joining, joins, shortlist.spares[spares].rank()) {
@@ -438,6 +369,8 @@ proof fn less_short_costs_more(
     choices.heavier_costs_more(rival, shortlist.picks(joins, spares + 1))
   } else {
     rival_outweighs_picks(shortlist, network, routes, rival, joins + 1, spares)
+
+    // The next route is a join, which the budget didn't cover even without the spares.
     choices.heavier_costs_more(rival, shortlist.picks(joins + 1, spares))
   }
 }
@@ -466,10 +399,10 @@ proof fn rival_beats_no_picks(
   } else if short_by(network, rival, 2) < short_by(network, picks, 2) {
     less_short_costs_more(shortlist, network, routes, rival, limit, joins, spares)
   } else if short_by(network, rival, 2) == short_by(network, picks, 2) {
+    // The spares were paid for out of a sum that the next join didn't fit in.
     spares_are_cheaper(shortlist, limit, joins, spares)
     rival_outweighs_picks(shortlist, network, routes, rival, joins, spares)
     choices.heavier_costs_more(rival, picks)
-    picks_are_a_set(shortlist, network, routes, joins, spares)
     if price(rival) == price(picks) and rival.size == picks.size {
       choices.heavier_loses_a_tie(rival, picks)
     }
@@ -480,9 +413,6 @@ proof fn enough_buys_all(shortlist: Shortlist, limit: Int, joins: Int, spares: I
   require shortlist.spends(limit, joins, spares)
   claim (price(shortlist.joining) + price(shortlist.spares) <= limit)
     == (joins == shortlist.joining.size and spares == shortlist.spares.size)
-
-  price_of_one_more(shortlist.joining, joins)
-  price_of_one_more(shortlist.spares, spares)
 }
 
 proof fn picks_are_best(
@@ -509,8 +439,6 @@ proof fn picks_are_best(
   claim every rival: List<Route> {
     if is_allowed(rival, routes, budget) { not beats(network, rival, chosen) }
   } by {
-    enough_buys_all(shortlist, limit, joins, spares)
-    picks_are_a_set(shortlist, network, by_rank, joins, spares)
     rival_beats_no_picks(shortlist, network, by_rank, rival, limit, joins, spares)
     choices.order_beats_nothing(network, rival, chosen, shortlist.picks(joins, spares))
   }
@@ -533,9 +461,7 @@ proof fn shortlist_is_least(
   claim is_least_for_safety(network, routes, price(helpful))
 
   (joins, spares) = (shortlist.joining.size, shortlist.spares.size)
-  permutation_has_same_items(by_rank, routes)
   unfold is_greedy(network, 2, by_rank, helpful)
-  prove shortlist.picks(joins, spares) == helpful
   prove every rival: List<Route> {
     if is_choice(rival, routes) and is_safe_with(network, rival) { price(rival) >= price(helpful) }
   } by {
@@ -546,7 +472,6 @@ proof fn shortlist_is_least(
   whole = routes.filter(route => helpful.has(route))
   choices.line_order_is_a_choice(network, routes, helpful)
   choices.order_is_ignored(network, whole, helpful)
-  prove is_choice(whole, routes) and is_safe_with(network, whole) and price(whole) == price(helpful)
 }
 
 // The map is safe just when the whole shortlist is bought, and that's enough.
@@ -578,16 +503,10 @@ proof fn weigh_up_safety(
 
   helpful = shortlist.joining + shortlist.spares
   picks = shortlist.picks(joins, spares)
-  prove is_set(routes)
   choices.order_is_ignored(network, by_rank, routes)
   unfold is_greedy(network, 2, by_rank, helpful)
-  picks_are_a_set(shortlist, network, by_rank, joins, spares)
   choices.order_is_ignored(network, chosen, picks)
-  permutation_size(chosen, picks)
-  permutation_sum(chosen, picks, route => route.cost)
-  picks_do_their_share(shortlist, network, by_rank, joins, spares)
   choices.each_route_helps_once(network, picks, [], 2)
   enough_buys_all(shortlist, limit, joins, spares)
-  prove price(helpful) == full_cost
   if shortlist.shortfall == 0 { shortlist_is_least(shortlist, network, routes, by_rank) }
 }

@@ -17,12 +17,6 @@ proof fn empty_map_lacks_all(verdict: Verdict) {
   network.no_links_leave_every_piece(verdict.forests[1].union(verdict.game.secured))
 }
 
-proof fn Skeleton.stands_for_itself(self) { claim @stands_for(@network.ends) }
-
-proof fn Skeleton.has_room(self, ends: Ends) {
-  claim @network.ends.size <= 2 * @network.village_count
-}
-
 // Any grouping that lacked as much with the new link would have split none of the old groups, so
 // the link runs between its groups too. The old groups lack one fewer, so they're still the worst.
 proof fn Skeleton.gains(self, ends: Ends, network: Network, groups: [Villages]) {
@@ -50,9 +44,6 @@ proof fn Skeleton.gains(self, ends: Ends, network: Network, groups: [Villages]) 
 pub proof fn Skeleton.carries_over(self, earlier: Skeleton, ends: Ends, links: [Ends]) {
   require @is_after(earlier, ends), earlier.stands_for(links)
   claim @stands_for(links + [ends])
-
-  unfold earlier.stands_for(links)
-  unfold @stands_for(links + [ends])
 }
 
 // The links that were forgotten make no difference.
@@ -63,10 +54,6 @@ pub proof fn Skeleton.lacks_as_much(self, links: [Ends]) {
 
   claim shortfall(villages, links, @trees) == @shortfall()
 
-  unfold @stands_for(links)
-  prove crossing(@network.ends, @groups) == crossing(links, @groups)
-  groupings.no_grouping_lacks_more(villages, links, @trees, @groups)
-  groupings.some_grouping_lacks_as_much(villages, links, @trees)
   prove every other: List<Villages> {
     if is_grouping_of(villages, other) { lack(links, @trees, other) <= @shortfall() }
   } by {
@@ -85,10 +72,6 @@ pub proof fn joining_helps(one_tree: Skeleton, two_trees: Skeleton, links: [Ends
 
   claim if one_tree.is_helped_by(ends) { two_trees.is_helped_by(ends) }
 
-  unfold one_tree.stands_for(links)
-  unfold two_trees.stands_for(links)
-  prove crossing(links, one_tree.groups) == 0
-  prove crossing(two_trees.network.ends, one_tree.groups) == 0
   groupings.worst_groups_hold_together(
     villages, two_trees.network.ends, two_trees.trees, two_trees.groups, one_tree.groups,
   )
