@@ -16,8 +16,8 @@
 6. The map that's played is the one I entered. A line or a move that can't be understood is refused
    with the reason, and changes nothing.
 7. No word of a village's name begins or ends with a dash, which is any of `-`, `–`, `—` and `−`.
-8. No line of my map is dropped in silence: it's a blank, a comment or `done`, or it's in the map, or
-   it's refused with the reason.
+8. No line of my map or my routes is dropped in silence: it's a blank, a comment or `done`, or it's
+   taken in, or it's refused with the reason.
 9. A plan uses only my routes, each once at most, and never passes my budget.
 10. No allowed choice beats the plan. In particular, if any makes the map safe then the plan does, and
     none does so for less.

@@ -14,7 +14,7 @@ the map. The computer plays either side, and never loses a game that it can win.
     tmp/main watch maps/valley.txt               # the computer plays both sides
     tmp/main check maps/river.txt                # who wins, and the evidence
     tmp/main suggest maps/river.txt              # the fewest new links that change the winner
-    tmp/main plan maps/river.txt maps/river-routes.txt   # the cheapest that can really be built
+    tmp/main plan maps/river.txt maps/river-routes.txt   # the cheapest links that can be built
     tmp/main show maps/valley.txt                # draw the map
 
 A map has a line for each link, or for a chain of them. It can have up to 64 villages and 256 links.
@@ -127,6 +127,12 @@ src/evidence.stet proves why those decide it, and src/proofs/ has the other lemm
   was noted, a player who lost never had a won game.
 - **Suggestions.** With the new links added, the securer wins even if the cutter moves first. With any
   fewer, wherever they went, the cutter does. This covers maps that stay within 256 links.
+- **Plans.** A plan uses only your routes, each once at most and in their order, and never passes the
+  budget. No allowed choice beats it, by the five tests above. If any makes the map safe then the plan
+  does, and none does so for less. The budget that it names is the least that would make the map safe,
+  and it's right about how short the map is with every route. This covers choices of any size, since
+  src/groupings.stet defines pieces and links short by trying every grouping of the villages. On any
+  map that can be played, those are proved to agree with the verdict and with `suggest`.
 - **The map.** A line that's refused changes nothing. One that's accepted adds just the villages and
   links that it names, in order. The finished map has just those, and a game is played on the map
   that it's given. Every name in a map has passed the check for a word that begins or ends with a
@@ -134,8 +140,8 @@ src/evidence.stet proves why those decide it, and src/proofs/ has the other lemm
 - **What's typed in a game.** A refused move, `hint`, `why`, `map` and `help` change nothing, not even
   the turn. A move that's accepted plays the link with that number, or one between those two villages,
   for the player's own side. The computer then replies once, unless the game is over.
-- **No stops.** Finding a verdict, a move or suggestions always ends, and never panics. In the rest of
-  the program's own code, no index or contract can fail, and only a counter could overflow.
+- **No stops.** Finding a verdict, a move, suggestions or a plan always ends, and never panics. In the
+  rest of the program's own code, no index or contract can fail, and only a counter could overflow.
 
 None of these rests on a check at run time. They assume that Stet's libraries keep their own claims,
 that comparing two names returns, and that memory doesn't run out.
@@ -145,11 +151,15 @@ end at the values that are to be printed. The rest is **only tested:**
 - Passing a file's or a terminal's lines to the map, and that none is dropped, even below `done`.
 - Splitting a line into names, and which names count as the same. So is that a good line, or a good
   way of naming a move, is understood at all.
+- Reading a route's villages and cost, and the budget. So is that `plan` gives those to the proved
+  code, and adds the routes that it chose to the map.
+- That what `--map` prints reads back as the planned map. It's tried on random maps with awkward names.
 - That `check`, `suggest`, `hint` and `why` ask the proved code about the right position, and pass on
   its answer. So it's only tested that following the hints wins a won game.
 - All that's printed. Tests read it back on random maps, on the largest ones, and at every turn of
   random games. They check the trees, groups, winners, drawings, hints, endings and lessons against a
   plain version of the rules that shares no code with the program.
+  What `plan` prints above its check is only compared with worked examples.
 - What `suggest` adds to its list: that all but one of the links win for a securer who moves first,
   that another link between the groups would do, and which links a full map can drop.
 - That the computer takes a win in one move, and which of several good moves or links it prefers.
@@ -157,4 +167,5 @@ end at the values that are to be printed. The rest is **only tested:**
 
 In case the proofs' idea of a won game is itself wrong, the verdicts are also compared with a separate
 search of every line of play: on every map of 3 villages with up to three links between any two, 4
-with up to two, and 5 with up to one, and on twelve close maps of 6 and 7.
+with up to two, and 5 with up to one, and on twelve close maps of 6 and 7. Plans are compared with trying
+every choice of up to 8 routes, on random maps of up to 5 villages, at every budget that matters.
