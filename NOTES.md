@@ -1,9 +1,10 @@
 # Notes
 
 ## Open questions
-- **Should `plan` name a budget whose plan wouldn't fit in a map?** The choice takes no account of the
-  256 links, and nor do "A budget of 4300 would make the map safe" and "Even with every route". So on
-  a map that's nearly full, `plan` with that budget can be refused for having too many links.
+- **Should the computer secure a spare even when that loses it a won game?** The ticket on spares
+  makes no exception, but rule 4 forbids it, so there the computer makes its usual move. On
+  `Ash - Birch - Ash - Birch - Cedar`, if I cut link 1, it secures link 4, which is Cedar's only link,
+  and not the spare, link 2. This only happens straight after a cut that threw away the cutter's win.
 
 ## Rules that must always hold
 1. A secured link is never cut, and a cut link never returns.
@@ -22,6 +23,9 @@
 10. No allowed choice beats the plan. In particular, if any makes the map safe then the plan does, and
     none does so for less.
 11. The map that `--map` prints reads back as exactly the planned map.
+12. A link that's called the spare was open, and joins the same two villages as the link that was just
+    cut.
+13. On a map with no repeated link, spares make no difference to any game or hint.
 
 ## Other rules
 - Names that differ only in capitals, in spacing or in how an accent was typed are one village, which
@@ -43,8 +47,11 @@
 - A map that starts in pieces is a win for the cutter, with no moves.
 - A move that's refused costs no turn, and there's no undo. The end of the input counts as `quit`.
 - Naming two villages that have several links plays the lowest one that's still open.
-- The computer is repeatable, and doesn't resign: in a lost game it plays at the weakest spot. It
-  always takes a win in one move, but doesn't otherwise look for the shortest.
+- The computer is repeatable, and doesn't resign: in a lost game it secures the spare if there is one,
+  and otherwise plays at the weakest spot. It always takes a win in one move, but doesn't otherwise
+  look for the shortest.
+- The lesson after a lost game takes no account of spares, so it can name another winning move than
+  `hint` did.
 - Suggestions know nothing of distance or cost. Each prefers villages that aren't yet linked to each
   other, and then those with the fewest links. New links can only help the securer, so a map that the
   securer already wins gets none.

@@ -90,7 +90,8 @@ cutter moves first. Otherwise it's *short* by the number of links that `suggest`
 leaves the fewest pieces, then leaves the map the fewest links short, then costs least, then has the
 fewest routes, and then has the earlier line where two first differ. If it isn't safe, you're told the
 least budget that would be, or how short the map is even with every route. `--map` prints only the
-planned map. A plan that would take the map past 256 links is refused.
+planned map. A plan that would take the map past 256 links is refused. The budget that `plan` names
+takes no account of the 256 links, so on a nearly full map, the plan for that budget can be refused.
 
 ## How it knows
 With the cutter moving first, the securer wins just when the map has two spanning trees that share no
