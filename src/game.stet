@@ -25,11 +25,15 @@ pub type Game {
   pub readonly secured: Links,
   pub readonly cut: Links,
   pub readonly turn: Side,
+  pub readonly just_cut: Link?,  // This is none unless the latest move was a cut.
 }
   // A secured link is never cut, and a cut link never returns.
   claim every link: Link { not (@secured.has(link) and @cut.has(link)) }
   claim every link: Link {
     if @secured.has(link) { link < @network.ends.size }
+  }
+  claim if @just_cut is some(link) {
+    link < @network.ends.size and @cut.has(link) and @turn == :securer
   }
   claim every method { @follows(old self) }
 
@@ -46,11 +50,14 @@ pub spec fn Game.follows(self, earlier: Game) -> Bool {
 
 // This position is the earlier one with just that link played, and the turn passed.
 pub spec fn Game.is_after(self, earlier: Game, played: Link) -> Bool {
-  @turn != earlier.turn and identical(@network, earlier.network) and every link: Link {
-    @cut.has(link) == (earlier.cut.has(link) or (link == played and earlier.turn == :cutter))
-      and @secured.has(link)
-        == (earlier.secured.has(link) or (link == played and earlier.turn == :securer))
-  }
+  @turn != earlier.turn
+    and identical(@network, earlier.network)
+    and (if earlier.turn == :cutter { @just_cut == played } else { @just_cut is none })
+    and every link: Link {
+      @cut.has(link) == (earlier.cut.has(link) or (link == played and earlier.turn == :cutter))
+        and @secured.has(link)
+          == (earlier.secured.has(link) or (link == played and earlier.turn == :securer))
+    }
 }
 
 pub spec fn Game.with_move(self, link: Link) -> Game {
@@ -68,6 +75,7 @@ pub spec fn Game.with_move(self, link: Link) -> Game {
     :securer => next.secured.add(link)
   }
 
+  next.just_cut = if @turn == :cutter { link } else { none }
   next.turn = @turn.other()
   next
 }
@@ -90,8 +98,15 @@ pub spec fn Game.perfect_winner(self) -> Side {
 pub fn Game.new(take network: Network, first: Side) -> Game {
   claim every link: Link { not result.secured.has(link) and not result.cut.has(link) }
   claim result.turn == first and identical(result.network, Frozen.of(network))
+  claim result.just_cut is none
 
-  Game { network: Frozen.of(network), secured: Links.empty(), cut: Links.empty(), turn: first }
+  Game {
+    network: Frozen.of(network),
+    secured: Links.empty(),
+    cut: Links.empty(),
+    turn: first,
+    just_cut: none,
+  }
 }
 
 // Returns the links that haven't been cut, whether or not they're secured.
@@ -111,6 +126,14 @@ pub fn Game.open(self) -> Links {
   }
 
   @standing().without(@secured)
+}
+
+// Returns the lowest open link between the same two villages as the link that was just cut. There's
+// no spare if secured links already join those villages.
+pub fn Game.spare(self) -> Link? {
+  ends = @network.ends[try @just_cut]
+  spare = try @network.links_joining(ends.from, ends.to).intersection(@open()).lowest()
+  if @network.reach(ends.from, @secured).has(ends.to) { none } else { spare }
 }
 
 // Returns none while the game goes on.
@@ -141,5 +164,6 @@ pub fn Game.play(edit self, link: Link) {
     :securer => @secured.add(link)
   }
 
+  @just_cut = if @turn == :cutter { link } else { none }
   @turn = @turn.other()
 }

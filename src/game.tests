@@ -1,3 +1,4 @@
+import random
 import ./model { Plan }
 
 fn triangle(first: Side) -> Game {
@@ -30,4 +31,43 @@ test "neither side can play a link again, or one that isn't on the map" {
   game.play(0)
   expect game.play(0) fails refusal and refusal == why
   expect game.play(3) fails :no_such_link
+}
+
+// Links 0, 3 and 4 all join the same two villages, and link 3 is written backward.
+fn spare_after(first: Side, moves: [Link]) -> Link? {
+  pairs: List<model.Pair> = [(0, 1), (1, 2), (2, 0), (1, 0), (0, 1), (2, 3), (3, 0)]
+  var game = Game.new(Plan { villages: 4, pairs }.network(), first)
+  for link in moves { game.play(link) }
+  game.spare()
+}
+
+test "the spare is the lowest open link between the same villages, in either direction" {
+  expect spare_after(:cutter, [0]) == 3
+  expect spare_after(:cutter, [4]) == 0
+  expect spare_after(:cutter, [0, 5, 3]) == 4
+}
+
+test "only the latest cut has a spare, and only until the securer moves" {
+  expect spare_after(each(Side.all), []) is none
+  expect spare_after(:cutter, [0, 5]) is none
+  expect spare_after(:cutter, [0, 5, 1]) is none
+}
+
+test "there's no spare if secured links join the villages, directly or through others" {
+  expect spare_after(:securer, [4, 0]) is none
+  expect spare_after(:securer, [1, 5, 2, 0]) is none
+}
+
+test "the spare agrees with the plain version at every turn" (seed: u64, first: Side) {
+  plan = model.random_plan(seed, 6, 256)
+  var rng = random.new(seed), game = Game.new(plan.network(), first)
+  var secured = List<Int>(), cut = List<Int>()
+  while game.winner() is none {
+    open = game.open().list()
+    link = open[rng.below(open.size)]
+    is_cut = game.turn == :cutter
+    if is_cut { cut.push(link) } else { secured.push(link) }
+    game.play(link)
+    expect game.spare() == if is_cut { plan.spare(secured, cut) } else { none }
+  }
 }

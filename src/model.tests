@@ -50,6 +50,19 @@ pub fn is_connected(villages: Int, pairs: [Pair]) -> Bool {
 
 pub fn Plan.piece_count(self) -> Int { Set.of(labels(@villages, @pairs)).size }
 
+// Returns the place of the spare for the last link in `cut`. The lists hold places in the pairs.
+pub fn Plan.spare(self, secured: [Int], cut: [Int]) -> Int? {
+  (from, to) = @pairs[try cut.last()]
+  joined = labels(@villages, secured.map(link => @pairs[link]))
+  if joined[from] == joined[to] { return none }
+  for link, pair in @pairs {
+    is_open = not secured.has(link) and not cut.has(link)
+    if is_open and (pair == (from, to) or pair == (to, from)) { return link }
+  }
+
+  none
+}
+
 // Tries every way to group the villages, and returns the most by which the links between groups
 // fall short of two for each group but one. By the theorem of Tutte and Nash-Williams, that's how
 // many links two spanning trees lack.
