@@ -12,6 +12,7 @@ pub table Aim | reason: Str {
   squeeze     | "It's one of the few links in the bottleneck."
   hold_out    | "A perfect cutter wins from here, but this eases the bottleneck."
   break_tree  | "A perfect securer wins from here, but this tests a weak spot."
+  take_over   | "It's the spare for the link that was just cut."
 }
 
 // A move, and the verdict on the position after it.
@@ -25,7 +26,32 @@ table aim_of(turn: Side, shortfall: Size) -> Aim {
   :cutter  | _ => :squeeze
 }
 
+// Secures the spare for the link that was just cut, or else makes the usual move. The spare is
+// passed over if it would lose a won game, as it does when the cutter has overlooked a bottleneck.
 pub fn best_move(verdict: Verdict) -> Move {
+  proved require verdict.game.winner() is none
+  claim never panics
+  claim terminates
+  claim verdict.game.open().has(result.link)
+    and result.outcome.game.is_after(verdict.game, result.link)
+    and identical(result.outcome.game, verdict.game.with_move(result.link))
+
+  // Whoever can win against every line of play still can after this move.
+  claim result.outcome.game.perfect_winner() == verdict.game.perfect_winner()
+  claim if verdict.favorite() == verdict.game.turn {
+    result.outcome.favorite() == verdict.game.turn
+  }
+
+  if verdict.game.spare() is some(link) {
+    outcome = verdict.after(link) catch _ { never }
+    if outcome.favorite() == verdict.favorite() { return Move { link, aim: :take_over, outcome } }
+  }
+
+  usual_move(verdict)
+}
+
+// Chooses by the trees or the bottleneck alone, whichever link was just cut.
+pub fn usual_move(verdict: Verdict) -> Move {
   proved require verdict.game.winner() is none
   claim never panics
   claim terminates
@@ -69,6 +95,7 @@ fn candidates(verdict: Verdict, aim: Aim) -> Links {
       halves = network.pieces(broken.union(verdict.game.secured))
       whole.intersection(network.links_between(halves))
     }
+    :take_over => never
   }
 }
 

@@ -36,6 +36,11 @@ pub fn Position.open(self) -> List<Int> {
     .filter(link => not @secured.has(link) and not @cut.has(link))
 }
 
+// Returns the spare for the last link that was cut.
+pub fn Position.spare(self) -> Int? {
+  @plan.spare(@secured.map(link => link - 1), @cut.map(link => link - 1)).map(place => place + 1)
+}
+
 // Labels each village with its piece, given these links and the secured ones.
 pub fn Position.labels(self, links: [Int]) -> List<Int> {
   model.labels(@plan.villages, (@secured + links).map(link => @plan.pairs[link - 1]))

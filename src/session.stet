@@ -176,8 +176,8 @@ fn explain(problem: Misunderstood) -> Text {
 fn Session.play(edit self, link: Link) -> Text {
   outcome = @verdict.after(link)
   if @verdict.favorite() == @player and outcome.favorite() != @player {
-    best = opponent.best_move(@verdict)
-    @slip = Slip { played: link, better: best.link, aim: best.aim }
+    better = opponent.usual_move(@verdict)
+    @slip = Slip { played: link, better: better.link, aim: better.aim }
   }
 
   (verdict, reply) = after_reply(@map, outcome, @player)
@@ -185,7 +185,7 @@ fn Session.play(edit self, link: Link) -> Text {
   "You {@player.verb} {link_name(@map, link)}.\n" + reply + @position()
 }
 
-// Makes the computer's move if one is due, and says what it was.
+// Makes the computer's move if one is due, and says what it was. Only a spare gets a reason.
 fn after_reply(map: VillageMap, take verdict: Verdict, player: Side) -> (Verdict, Text) {
   proved require map.is_played_in(verdict.game)
   claim follows_reply(result.0.game, verdict.game, player)
@@ -194,7 +194,8 @@ fn after_reply(map: VillageMap, take verdict: Verdict, player: Side) -> (Verdict
   side = verdict.game.turn
   if side == player or verdict.game.winner() is not none { return (verdict, "") }
   reply = opponent.best_move(verdict)
-  (reply.outcome, "\nThe computer {side.verb}s {link_name(map, reply.link)}.\n")
+  reason = if reply.aim == :take_over { "  {reply.aim.reason}\n" } else { "" }
+  (reply.outcome, "\nThe computer {side.verb}s {link_name(map, reply.link)}.\n{reason}")
 }
 
 // Draws the map, and says how the game ended if it has.

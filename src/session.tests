@@ -5,6 +5,7 @@ import ./village_map { Draft }
 
 // Whoever moves first wins on this map.
 const triangle = "Ash - Birch - Upper Mill - Ash"
+const spare_reason = "It's the spare for the link that was just cut."
 
 fn start(map: Str, player: Side, first: Side) -> (Session, Text) {
   var draft = Draft.new()
@@ -116,6 +117,74 @@ test "a player who throws away a win is told where" {
     """)
 }
 
+test "the lesson names the usual move, even where the hint was the spare" {
+  map = "Ash - Birch - Cedar - Dale - Cedar - Dale - Cedar - Ash - Birch"
+  var (session, _) = start(map, :securer, :cutter)
+  expect session.answer("hint") == "Try link 8 (Ash - Birch). {spare_reason}\n"
+
+  var shown = session.answer("3")
+  for link in 1..=8 {
+    if session.prompt() is not none { shown = session.answer("{link}") }
+  }
+
+  expect shown.ends_with("""
+    You were winning until you secured link 3 (Cedar - Dale). A winning move was
+    link 7 (Cedar - Ash). One tree is in two halves, and this link of the other tree
+    joins them.
+
+    """)
+}
+
+test "a request or a refused move doesn't make the hint forget the spare" {
+  var (session, _) = start("Ash - Birch - Cedar - Ash - Birch - Cedar - Ash", :securer, :cutter)
+  _ = session.answer(each("hint", "why", "map", "help", "1", "7", "Ash - Tor", ""))
+  expect session.answer("hint") == "Try link 4 (Ash - Birch). {spare_reason}\n"
+}
+
+test "the computer passes over a spare that would lose it a won game" {
+  // After the spare, link 2, the cutter would cut Cedar's only link.
+  var (session, _) = start("Ash - Birch - Ash - Birch - Cedar", :cutter, :cutter)
+  expect session.answer("1").contains("The computer secures link 4 (Birch - Cedar).\n\n")
+  reply = session.answer("2")
+  expect reply.contains("The computer secures link 3 (Ash - Birch).\n  {spare_reason}\n\n")
+  expect reply.contains("The computer wins.")
+}
+
+// Whether the securer wins from here, by trying every line of play.
+fn securer_wins(edit solver: model.Solver, position: Position, turn: Side) -> Bool {
+  solver.securer_wins(word_of(position.secured), word_of(position.cut), turn == :securer)
+}
+
+fn word_of(numbers: [Int]) -> u64 { numbers.sum(number => u64(1) << (number - 1)) }
+
+test "each spare is secured and named, unless that would lose a won game" (seed: u64, first: Side) {
+  plan = model.random_plan(seed, 5, 10)
+  var (session, opening) = start(printed.map_text(plan), :cutter, first)
+  var rng = random.new(seed), solver = model.Solver.new(plan), position = Position { plan }
+  _ = position.follow(opening)
+  expect not opening.contains("spare")
+  while session.prompt() is not none {
+    open = position.open()
+    cut = open[rng.below(open.size)]
+    after_cut = Position { ..position, cut: position.cut + [cut] }
+    shown = session.answer("{cut}")
+    _ = position.follow(shown)
+    spare = after_cut.spare() else {
+      expect not shown.contains("spare")
+      continue
+    }
+
+    after_spare = Position { ..after_cut, secured: after_cut.secured + [spare] }
+    if securer_wins(edit solver, after_cut, :securer)
+        and not securer_wins(edit solver, after_spare, :cutter) {
+      expect not shown.contains("spare") and securer_wins(edit solver, position, :cutter)
+    } else {
+      name = "link {spare} ({printed.pair_text(plan.pairs[spare - 1])})"
+      expect shown.contains("The computer secures {name}.\n  {spare_reason}\n\n")
+    }
+  }
+}
+
 test "why shows the trees as they now stand, without the secured link" {
   var (session, opening) = start("a - b - c - a - b - c", :cutter, :securer)
   expect opening.contains("The computer secures link 1 ")
@@ -198,7 +267,19 @@ fn expect_honest_game(plan: Plan, seed: u64, player: Side, first: Side) {
     expect can_win == could_win or (not can_win and slip is not none)
     could_win = can_win
 
-    hinted = printed.number(session.answer("hint").trim_prefix("Try link ").cut(' ').0)
+    hint = session.answer("hint")
+    hinted = printed.number(hint.trim_prefix("Try link ").cut(' ').0)
+    spare = if player == :securer { position.spare() } else { none }
+    expect unwrapped(hint).contains(spare_reason) == (spare is not none)
+    expect spare is none or spare == hinted
+
+    // A lesson names the hinted move, unless that was the spare.
+    taught = if spare is none {
+      hinted
+    } else {
+      report.number_of(opponent.usual_move(session.verdict).link)
+    }
+
     (line, meant) = choose_line(edit rng, position, hinted)
     shown = session.answer(line)
     verbs = position.follow(shown)
@@ -212,7 +293,7 @@ fn expect_honest_game(plan: Plan, seed: u64, player: Side, first: Side) {
       or verbs == [player.verb] and position.winner() == player.name
     position.expect_drawing(shown)
     if can_win {
-      slip = if played == hinted { none } else { (played, hinted) }
+      slip = if played == hinted { none } else { (played, taught) }
     }
   }
 
@@ -258,4 +339,22 @@ test "watch announces a whole legal game, which the side that check names wins" 
   position.expect_ending(text)
   expect unwrapped(text).ends_with("The {winner} wins. ")
   expect report.check(map).contains("If the {first} moves first, the {winner} wins.")
+}
+
+test "watch secures every spare, and says so when that's a new reason" (seed: u64, first: Side) {
+  plan = model.random_plan(seed, 10, 256)
+  lines = watch(printed.enter(printed.map_text(plan)), first).lines().map(line => "{line}")
+  var position = Position { plan }, was_spare = false
+  for at, line in lines {
+    spare = position.spare()
+    verbs = position.follow(line)
+    if verbs == ["cuts"] { expect lines[at + 1] != "  {spare_reason}" }
+    if verbs != ["secures"] { continue }
+
+    is_spare = spare is not none
+    expect not is_spare or position.secured.last() == spare
+    expect (lines[at + 1] == "  {spare_reason}") == (is_spare and not was_spare)
+    if was_spare { expect lines[at + 1].starts_with("  ") == not is_spare }
+    was_spare = is_spare
+  }
 }
