@@ -41,6 +41,12 @@ seq 256 > moves
 expect_output 'The computer wins.' play full --as cutter < moves
 expect_output 'The computer wins.' play tight --as cutter < moves
 
+# With every link doubled, the spare takes over.
+cat tight tight > doubled
+expect_output "It's the spare for the link that was just cut." watch doubled
+expect_output 'The computer secures link 127 ' play doubled --as cutter < moves
+expect_output 'The computer wins.' play doubled --as cutter < moves
+
 # The suggested links, pasted into the map, change the winner.
 "$PROGRAM" suggest chain | grep ' - ' > added
 cat chain added > mended
