@@ -128,11 +128,29 @@ pub fn Game.open(self) -> Links {
   @standing().without(@secured)
 }
 
+// The link is open, and joins the same two villages as the link that was just cut.
+pub spec fn Game.doubles_the_cut(self, link: Link) -> Bool {
+  @just_cut is some(cut)
+    and @open().has(link)
+    and @network.ends[link].are(@network.ends[cut].from, @network.ends[cut].to)
+}
+
 // Returns the lowest open link between the same two villages as the link that was just cut. There's
 // no spare if secured links already join those villages.
 pub fn Game.spare(self) -> Link? {
+  claim if result is some(spare) {
+    @doubles_the_cut(spare)
+      and not @network.spans(@secured, spare)
+      and every lower in 0..spare { not @doubles_the_cut(lower) }
+  } else {
+    every link: Link {
+      if @doubles_the_cut(link) { @network.spans(@secured, link) }
+    }
+  }
+
   ends = @network.ends[try @just_cut]
   spare = try @network.links_joining(ends.from, ends.to).intersection(@open()).lowest()
+  proof { @network.reach_finds_the_piece(@secured, ends.from, ends.to) }
   if @network.reach(ends.from, @secured).has(ends.to) { none } else { spare }
 }
 

@@ -186,7 +186,7 @@ pub inline fn Links.size(self) -> Int {
 
 pub inline fn Links.lowest(self) -> Link? {
   claim if result is some(link) {
-    @has(link)
+    @has(link) and every lower in 0..link { not @has(lower) }
   } else {
     every link: Link { not @has(link) }
   }

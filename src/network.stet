@@ -45,6 +45,12 @@ pub fn Network.all_links(self) -> Links {
   Links.below(@ends.size)
 }
 
+pub spec fn Network.has_repeated_link(self) -> Bool {
+  any later in 0..@ends.size {
+    any earlier in 0..later { @ends[earlier].are(@ends[later].from, @ends[later].to) }
+  }
+}
+
 // The link has one end among these villages, and the other end outside them.
 pub spec fn Network.leaves(self, link: Link, side: Villages) -> Bool {
   link < @ends.size and side.has(@ends[link].from) != side.has(@ends[link].to)

@@ -42,6 +42,21 @@ pub fn best_move(verdict: Verdict) -> Move {
     result.outcome.favorite() == verdict.game.turn
   }
 
+  // The spare is taken whenever that doesn't change who wins, and any other move is the usual one.
+  claim if verdict.game.spare() is some(spare)
+      and verdict.game.with_move(spare).perfect_winner() == verdict.game.perfect_winner() {
+    result.link == spare and result.aim == :take_over
+  } else {
+    identical(result, usual_move(verdict))
+  }
+
+  // No other link is ever called the spare, and a map that has no spares is played as usual.
+  claim if result.aim == :take_over {
+    verdict.game.turn == :securer and verdict.game.doubles_the_cut(result.link)
+  }
+
+  claim if not verdict.game.network.has_repeated_link() { identical(result, usual_move(verdict)) }
+
   if verdict.game.spare() is some(link) {
     outcome = verdict.after(link) catch _ { never }
     if outcome.favorite() == verdict.favorite() { return Move { link, aim: :take_over, outcome } }
@@ -64,6 +79,8 @@ pub fn usual_move(verdict: Verdict) -> Move {
   claim if verdict.favorite() == verdict.game.turn {
     result.outcome.favorite() == verdict.game.turn
   }
+
+  claim result.aim != :take_over
 
   aim = aim_of(verdict.game.turn, verdict.shortfall)
   link = most_urgent(verdict, candidates(verdict, aim))
