@@ -54,6 +54,19 @@ Each village is drawn as a row, and each link as a numbered column. Here link 3 
 To move, type a link's number, or its villages, as in `Ash - Birch`. You can also type `hint`, `why`,
 `map`, `help` or `quit`. If you lose a game that you could have won, you're told where you slipped.
 
+A cut link's *spare* is the lowest-numbered open link between the same two villages. It has none if
+secured links already join them, directly or through others. If the link that was just cut has a
+spare, the computer secures it and says why, and `hint` suggests it when you're the securer. On
+`Ash - Birch - Cedar - Ash - Birch`:
+
+    You cut link 1 (Ash - Birch).
+
+    The computer secures link 4 (Ash - Birch).
+      It's the spare for the link that was just cut.
+
+The exception is a spare that would lose a won game. If you cut link 1 of
+`Ash - Birch - Ash - Birch - Cedar`, the computer secures Cedar's only link, which you could have cut.
+
 The exit code is 0 whoever wins, 1 for a mistake in the map or the routes, and 2 for a bad command
 line or input or output that fails.
 
@@ -126,6 +139,10 @@ src/evidence.stet proves why those decide it, and src/proofs/ has the other lemm
 - **The computer never loses a won game,** on either side, whatever is typed. It always finds a move,
   and whoever had a won game before that move still has. In `watch`, the favorite wins. If no slip
   was noted, a player who lost never had a won game.
+- **Spares.** The move that's chosen is the spare, as defined above, whenever there is one and it
+  wouldn't lose a won game. No other move is given the spare's reason, so a link that has it was open,
+  and joins the same two villages as the link just cut. Every other move, and so every move on a map
+  with no repeated link, is the usual choice from the trees or the groups.
 - **Suggestions.** With the new links added, the securer wins even if the cutter moves first. With any
   fewer, wherever they went, the cutter does. This covers maps that stay within 256 links.
 - **Plans.** A plan uses only your routes, each once at most and in their order, and never passes the
@@ -157,13 +174,16 @@ end at the values that are to be printed. The rest is **only tested:**
 - That what `--map` prints reads back as the planned map. It's tried on random maps with awkward names.
 - That `check`, `suggest`, `hint` and `why` ask the proved code about the right position, and pass on
   its answer. So it's only tested that following the hints wins a won game.
+- That `play`, `watch` and `hint` show the spare that was chosen, with its reason, and that the lesson
+  after a lost game names the usual move.
 - All that's printed. Tests read it back on random maps, on the largest ones, and at every turn of
   random games. They check the trees, groups, winners, drawings, hints, endings and lessons against a
   plain version of the rules that shares no code with the program.
   What `plan` prints above its check is only compared with worked examples.
 - What `suggest` adds to its list: that all but one of the links win for a securer who moves first,
   that another link between the groups would do, and which links a full map can drop.
-- That the computer takes a win in one move, and which of several good moves or links it prefers.
+- That the computer takes a win in one move, and which of several good moves or links it prefers when
+  it isn't taking a spare.
 - The command line, the exit codes and the speed.
 
 In case the proofs' idea of a won game is itself wrong, the verdicts are also compared with a separate
