@@ -134,23 +134,24 @@ src/evidence.stet proves why those decide it, and src/proofs/ has the other lemm
 - **Verdicts.** Every position gets one, and the side that it favors is the one that has a won game.
   In a finished game, that's the winner.
 - **Evidence.** Each verdict has two spanning trees that share no link, or groups with too few links
-  between them. Given the trees, no single cut can split the map. Given the groups, there are no two
-  such trees. With just one link missing, the larger tree is whole and the other is in two halves.
+  between them. During a game, both trees can use the secured links. Given the trees, no single cut
+  can split the map. Given the groups, there are no two such trees. With just one link missing, the
+  larger tree is whole and the other is in two halves.
 - **The computer never loses a won game,** on either side, whatever is typed. It always finds a move,
-  and whoever had a won game before that move still has. In `watch`, the favorite wins. If no slip
-  was noted, a player who lost never had a won game.
-- **Spares.** The move that's chosen is the spare, as defined above, whenever there is one and it
-  wouldn't lose a won game. No other move is given the spare's reason, so a link that has it was open,
-  and joins the same two villages as the link just cut. Every other move, and so every move on a map
-  with no repeated link, is the usual choice from the trees or the groups.
+  and whoever had a won game before that move still has. In `watch`, the side that starts with a won
+  game wins. If you lose a game that you could have won, the game notices that you slipped. Which
+  move it blames, and that the one it names instead would have won, are only tested.
+- **Spares.** The code that chooses a move takes the spare whenever there is one and it wouldn't lose a
+  won game. A link that it calls the spare was open, and joins the same two villages as the link just
+  cut. Otherwise it makes its usual move, as it always does on a map with no repeated link. That
+  `play`, `watch` and `hint` use this choice, and give its reason, is only tested.
 - **Suggestions.** With the new links added, the securer wins even if the cutter moves first. With any
-  fewer, wherever they went, the cutter does. This covers maps that stay within 256 links.
+  fewer, wherever they went, the cutter does.
 - **Plans.** A plan uses only your routes, each once at most and in their order, and never passes the
   budget. No allowed choice beats it, by the five tests above. If any makes the map safe then the plan
   does, and none does so for less. The budget that it names is the least that would make the map safe,
-  and it's right about how short the map is with every route. This covers choices of any size, since
-  src/groupings.stet defines pieces and links short by trying every grouping of the villages. On any
-  map that can be played, those are proved to agree with the verdict and with `suggest`.
+  and it's right about how short the map is with every route. "Safe" and "short" mean the same here as
+  in `check` and `suggest`.
 - **The map.** A line that's refused changes nothing. One that's accepted adds just the villages and
   links that it names, in order. The finished map has just those, and a game is played on the map
   that it's given. Every name in a map has passed the check for a word that begins or ends with a
@@ -158,24 +159,26 @@ src/evidence.stet proves why those decide it, and src/proofs/ has the other lemm
 - **What's typed in a game.** A refused move, `hint`, `why`, `map` and `help` change nothing, not even
   the turn. A move that's accepted plays the link with that number, or one between those two villages,
   for the player's own side. The computer then replies once, unless the game is over.
-- **No stops.** Finding a verdict, a move, suggestions or a plan always ends, and never panics. In the
-  rest of the program's own code, no index or contract can fail, and only a counter could overflow.
+- **No crashes.** Finding a verdict, a move, suggestions or a plan always ends, and never crashes. The
+  rest of the program's own code can't crash either, unless its count of lines overflows 64 bits.
 
-None of these rests on a check at run time. They assume that Stet's libraries keep their own claims,
-that comparing two names returns, and that memory doesn't run out.
+The rules on suggestions and plans only hold while the new links fit within a map's 256. Past that,
+`suggest` says which links to drop, and `plan` refuses, even with the budget that it named.
+
+None of these rules rests on a check at run time. They assume that Stet's libraries keep their own
+claims, that comparing two names always finishes, and that memory doesn't run out.
 
 **Where the proofs stop.** They begin once a line has been split into names or read as a number, and
 end at the values that are to be printed. The rest is **only tested:**
 - Passing a file's or a terminal's lines to the map, and that none is dropped, even below `done`.
-- Splitting a line into names, and which names count as the same. So is that a good line, or a good
-  way of naming a move, is understood at all.
-- Reading a route's villages and cost, and the budget. So is that `plan` gives those to the proved
-  code, and adds the routes that it chose to the map.
+- Splitting a line into names, and which names count as the same.
+- That every well-written line or move is understood.
+- Reading the routes and the budget, giving them to the proved code, and adding the chosen routes to
+  the map.
 - That what `--map` prints reads back as the planned map. It's tried on random maps with awkward names.
 - That `check`, `suggest`, `hint` and `why` ask the proved code about the right position, and pass on
   its answer. So it's only tested that following the hints wins a won game.
-- That `play`, `watch` and `hint` show the spare that was chosen, with its reason, and that the lesson
-  after a lost game names the usual move.
+- That the lesson after a lost game names the usual move, even where there was a spare.
 - All that's printed. Tests read it back on random maps, on the largest ones, and at every turn of
   random games. They check the trees, groups, winners, drawings, hints, endings and lessons against a
   plain version of the rules that shares no code with the program.
