@@ -39,3 +39,41 @@ None of these is counted as a bug, but each could mislead someone, and only the 
 8. **`plan` can name a budget that it then refuses.** Take 255 links `Ash - Birch`, a lone Cedar, and
    the routes `Ash - Cedar: 1` and `Birch - Cedar: 1`. `--budget 1` says that 2 would make the map
    safe, and `--budget 2` is refused for passing 256 links. You've settled this.
+
+## 2027-01-09, at 7558f25: no bug found
+
+This one looked where the review above didn't.
+
+### What was tried
+- 1,200 maps of up to 64 villages in regular shapes, such as grids, fans, hypercubes and chains of
+  clusters, against a separate implementation. No run took over 0.04 s.
+  - `watch` and 4,800 games with hints, on maps with no repeated link, printed exactly what the program
+    did before spares (7c6666f). Drawings of several panels were read back. The computer missed no win
+    in one move, which as cutter was checked on maps of under 45 links.
+  - `suggest`'s first choice, its "any other link", and its advice on what to drop from 148 full maps.
+  - 3,861 plans with budgets and up to 600 routes, compared word for word, and with `--map` read back.
+- 4,420 characters that have another case or a decomposed form, in names. Only Turkish ı stayed apart,
+  as NOTES.md says. Every control, format, space and dash character, in a link and in a comment.
+- Bad, repeated and misplaced options. Folders, symbolic links, named pipes, `/dev/stdin`, a file name
+  that isn't UTF-8, and slow or non-blocking pipes that split a character. A map of 200,000 lines.
+- At a terminal: Ctrl-C, a hangup, stopping and resuming, an arrow key, and Ctrl-D in the middle of a
+  line. An interrupted map never got a verdict.
+
+### For the owner to decide
+None of these is counted as a bug, and none gives a warning. The eight above still stand.
+1. **Planning in stages offers a route that's already built.** Take `Ash - Birch - Ash` and `Tor -`,
+   with the routes `Ash - Tor: 900` and `Birch - Tor: 5000`. `plan` builds both, for 5900. Now save the
+   plan for `--budget 1000` with `--map`, and plan that map with the same routes. It builds
+   `Ash - Tor: 900` again and calls the map safe, for 1800 in all, though only one such cable was
+   quoted. A route may run beside a link, so this follows the rules. README.md could say to delete the
+   routes that have been built.
+2. **Two links that run together on a line can make an unsafe map "safe".** These are more ways into
+   the first gap above, and each is read as 2 villages that are joined twice.
+   - `Ash - Birch`, a tab, and `Birch - Ash`, as when two columns of a spreadsheet are pasted.
+   - `Ash - Birch → Cedar - Ash`, though the same with `->` is refused.
+   - `cat east west`, where east is `Ash - Birch` with no final newline, and west is `Cedar - Ash`.
+3. **A very long line that's pasted at a terminal loses its end.** A chain of 250 links in 4,766 bytes
+   was judged as 215 links, since Linux's terminal keeps only 4,095 bytes of a line. From a file, it's
+   read in full.
+4. **On a map that starts in three or more pieces, the ending names just one.** `watch` on
+   `Ash - Birch - Cedar - Ash`, `Elm -` and `Ford - Glen` says only "Elm is cut off."
