@@ -1,11 +1,5 @@
 # Notes
 
-## Open questions
-- **Should the computer secure a spare even when that loses it a won game?** The ticket on spares
-  makes no exception, but rule 4 forbids it, so there the computer makes its usual move. On
-  `Ash - Birch - Ash - Birch - Cedar`, if I cut link 1, it secures link 4, which is Cedar's only link,
-  and not the spare, link 2. This only happens straight after a cut that threw away the cutter's win.
-
 ## Rules that must always hold
 1. A secured link is never cut, and a cut link never returns.
 2. The securer wins only when secured links join every village, and the cutter only when the links
