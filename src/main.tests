@@ -1078,3 +1078,16 @@ test "the hint is the spare, even after a refused move" with scenarios {
       """)
   })
 }
+
+const run_together =
+  "a name can't contain a comma, semicolon or tab, so give each link its own line"
+
+test "two links on a line aren't taken for one chain" with scenarios {
+  with_maps(() => {
+    expect run_on_file("check", "Ash - Birch, Cedar - Ash\n") == refused(1, run_together)
+    expect run_command("suggest", input: "Ash\t-\tBirch\t\nAsh - Birch\tCedar - Ash\n")
+      == refused(2, run_together)
+    expect run_plan("Ash - Birch - Tor\n", "Ash - Tor: 900\nAsh - Tor; Birch: 700\n")
+      == refused_route(2, run_together)
+  })
+}
