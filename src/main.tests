@@ -1091,3 +1091,46 @@ test "two links on a line aren't taken for one chain" with scenarios {
       == refused_route(2, run_together)
   })
 }
+
+const spaces: List<Text> = [" ", "  ", "\u{a0}", "\u{2003} "]
+const tabs: List<Text> = ["\t", " \t", "\t ", "\t\t", "\u{a0}\t\u{a0}"]
+
+// Puts the name at either end of a link, among any spaces, tabs and invisible characters. A map and
+// a route both have to refuse it for the reason, or with no reason, both have to read it.
+fn expect_name(edit rng: random.Rng, name: Str, reason: Text?) {
+  var names: List<Text> = [name, "Tor"]
+  rng.shuffle(edit names)
+  padded = names.map(each => pick(edit rng, spaces + tabs) + each + pick(edit rng, spaces + tabs))
+  link = with_invisibles(edit rng, padded.join(pick(edit rng, separators)))
+  drawing = run_on_file("show", "# {name}\n{link}\n")
+  if reason is some(why) {
+    expect drawing == refused(2, why)
+    expect run_on_file("show", with_invisibles(edit rng, "{name} -\n")) == refused(1, why)
+    expect run_plan("Ash - Tor\n", "# {name}\n{link}: 5\n") == refused_route(2, why)
+  } else {
+    seen = names.map(each => unicode.words(each).join(" "))
+    expect names_drawn(drawing.stdout) == seen
+    expect run_plan("{seen[0]} -\n{seen[1]} -\n", "# {name}\n{link}: 5\n").stdout
+      .starts_with("Build 1 route, at a cost of 5.\n\n  {seen[0]} - {seen[1]}: 5\n")
+  }
+}
+
+test "a name can't hold a comma, a semicolon or a tab, though tabs can surround it" (seed: u64)
+    with scenarios {
+  var rng = random.new(seed)
+  (space, tab, mark) = (pick(edit rng, spaces), pick(edit rng, tabs), pick(edit rng, [",", ";"]))
+  (before, after) = (pick(edit rng, ["", "Old "]), pick(edit rng, ["", " End"]))
+  with_maps(() => {
+    for gap in ["", space, ".", "/", " → ", " & "] {
+      expect_name(edit rng, "{before}Elm{gap}Mill{after}", none)
+    }
+
+    for gap in [tab, mark, mark + space, space + mark + space, mark + tab] {
+      expect_name(edit rng, "{before}Elm{gap}Mill{after}", run_together)
+    }
+
+    for name in [mark, "{mark}Elm{after}", "{before}Elm{mark}"] {
+      expect_name(edit rng, name, run_together)
+    }
+  })
+}

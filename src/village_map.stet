@@ -28,7 +28,7 @@ pub type VillageMap {
   keys: List<Text>,
 }
   claim @names.size == @network.village_count and are_distinct(@names)
-  claim every name in @names { not has_stray_dash(name) }
+  claim every name in @names { is_just_a_name(name) }
   claim @keys.size == @names.size
     and every village, name in @names { @keys[village] == key_of(name) }
 
@@ -65,7 +65,12 @@ pub fn VillageMap.with_links(self, added: [Ends]) -> VillageMap {
 pub type Draft { names: List<Text>, links: List<Ends> }
   claim @names.size <= max_villages and @links.size <= max_links and are_distinct(@names)
   claim every ends in @links { ends.from < @names.size and ends.to < @names.size }
-  claim every name in @names { not has_stray_dash(name) }
+  claim every name in @names { is_just_a_name(name) }
+
+// Nothing in the name suggests that it was meant as more than a village's name.
+spec fn is_just_a_name(name: Str) -> Bool {
+  not has_stray_dash(name) and not name.has(',') and not name.has(';')
+}
 
 spec fn are_distinct(names: [Text]) -> Bool {
   every j in 0..names.size {
@@ -180,7 +185,7 @@ fn visible(text: Str) -> Text {
 }
 
 fn Draft.with_chain(self, names: [Text]) -> Draft {
-  proved require every name in names { not has_stray_dash(name) }
+  proved require every name in names { is_just_a_name(name) }
   claim if succeeds { result.adds_chain(self, names) }
 
   var draft = copy self, previous: Village? = none
@@ -207,7 +212,7 @@ fn Draft.with_chain(self, names: [Text]) -> Draft {
 }
 
 fn Draft.find_or_add(edit self, name: Str) -> Village {
-  proved require not has_stray_dash(name)
+  proved require is_just_a_name(name)
   claim @links == old @links
   claim @names == old @names
     or (@names.size == old @names.size + 1
