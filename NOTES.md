@@ -20,19 +20,20 @@
 12. A link that's called the spare was open, and joins the same two villages as the link that was just
     cut.
 13. On a map with no repeated link, spares make no difference to any game or hint.
+14. No village's name has a comma or a semicolon.
 
 ## Other rules
 - Names that differ only in capitals, in spacing or in how an accent was typed are one village, which
   is shown as it was first written. Turkish İ and ı are the exception, and don't match i and I.
-- A name can't contain # or a control character, though a tab counts as a space. It can contain a
-  comma, and then looks like two names in a list of groups.
+- A name can't contain # or a control character. A tab counts as a space around a name, and anywhere
+  in a move.
 - Lines end in LF or CR LF. A line that has another kind of break inside it, such as a lone CR, is
   refused, even if it's a comment.
 - Invisible characters, such as a zero-width space, a soft hyphen or a byte-order mark, make no
   difference to a name, a dash or a comment. A mark that changes the direction of text counts as a
   control character.
-- A line with a stray dash is refused for that, unless it has no separator, or has a character that
-  no name can contain. Then it gets that reason.
+- A line with several mistakes gets the first of these reasons that fits any of its names: # or a
+  control character, no separator, a stray dash, a missing name, and a comma, semicolon or tab.
 - A repeated link is a second cable, so two villages that are joined twice are safe.
 - A link from a village to itself is refused, and so is a map with fewer than two villages.
 - A bad line that's typed at a terminal can be retyped. In a file or a pipe, it stops the command.

@@ -37,6 +37,10 @@ Villages are separated by one `-`, `–` or `—` with a space on each side. Tha
   the figure dash U+2012, are read as letters. So `Ash - Birch ‐ Cedar - Ash`, with U+2010 in the
   middle, is read as two villages.
 
+A name can't contain a comma or a semicolon, or a tab between its words, so `Ash - Birch, Cedar - Ash`
+is refused. Tabs around a name are fine. Links that are run together by anything else still make one
+name, so `Ash - Birch → Cedar - Ash` is read as two villages.
+
 Names that are only nearly the same, such as a name and its misspelling, or St Mary's with a straight
 and a curly apostrophe, are separate villages, with no warning. So check the count of villages, which
 `check` prints first.
@@ -154,8 +158,8 @@ src/evidence.stet proves why those decide it, and src/proofs/ has the other lemm
   in `check` and `suggest`.
 - **The map.** A line that's refused changes nothing. One that's accepted adds just the villages and
   links that it names, in order. The finished map has just those, and a game is played on the map
-  that it's given. Every name in a map has passed the check for a word that begins or ends with a
-  dash. That the check finds each such word is only tested.
+  that it's given. No name in a map has a comma or a semicolon. Every name has passed the check for a
+  word that begins or ends with a dash. That the check finds each such word is only tested.
 - **What's typed in a game.** A refused move, `hint`, `why`, `map` and `help` change nothing, not even
   the turn. A move that's accepted plays the link with that number, or one between those two villages,
   for the player's own side. The computer then replies once, unless the game is over.
@@ -171,7 +175,7 @@ claims, that comparing two names always finishes, and that memory doesn't run ou
 **Where the proofs stop.** They begin once a line has been split into names or read as a number, and
 end at the values that are to be printed. The rest is **only tested:**
 - Passing a file's or a terminal's lines to the map, and that none is dropped, even below `done`.
-- Splitting a line into names, and which names count as the same.
+- Splitting a line into names, refusing a tab inside one, and which names count as the same.
 - That every well-written line or move is understood.
 - Reading the routes and the budget, giving them to the proved code, and adding the chosen routes to
   the map.

@@ -310,7 +310,7 @@ test "a dash may be inside a word of a name, but not at either end" (seed: u64) 
   // One word of one name is tried, which may be the whole name. A single name has no separator.
   var names = List.filled_by(1 + rng.below(4), village => "v{village}")
   tried_at = rng.below(names.size)
-  before = pick(edit rng, ["", "Old ", "Old\t", "Old\u{a0}"])
+  before = pick(edit rng, ["", "Old ", "\tOld ", "Old\u{a0}"])
   after = pick(edit rng, ["", " End"])
   separator = pick(edit rng, separators)
   with_maps(() => {
@@ -736,7 +736,7 @@ const awkward_names: List<Text> = [
   "7",
   "Saint-Denis",
   "\u{301}a",
-  "Old  É, Mill",
+  "Old  É. Mill",
   "\u{feff}Ash",
 ]
 

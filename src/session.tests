@@ -73,6 +73,12 @@ test "any try at naming a link either plays it, or is told how to write it" {
   expect reply.starts_with("You cut link 1 ") or reply.contains("a space on each side")
 }
 
+test "a move can have a tab in a name, and one with a comma just names no village" {
+  var (session, _) = start(triangle, :cutter, :cutter)
+  expect session.answer("Ash, Birch - Ash") == "There's no village called \"Ash, Birch\".\n"
+  expect session.answer("Upper\tMill - Ash").starts_with("You cut link 3 ")
+}
+
 test "naming two villages takes one of their links that's still open" {
   var (session, opening) = start("a - b - a - b", :securer, :cutter)
   expect opening.contains("The computer cuts link 1 ")

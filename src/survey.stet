@@ -63,9 +63,7 @@ fn parse_cost(digits: Str) -> Cost? {
 }
 
 fn ends_of(map: VillageMap, link: Str) -> Ends {
-  names = village_map.names_in(link)
-  if names.size > 2 { fail BadRoute.chain }
-  [first, second] = names else fail Mistake.missing_name
+  [first, second] = village_map.names_in(link, allows_lone_village: false) else fail BadRoute.chain
   from = map.find(first) else fail BadRoute.unknown_village(first)
   to = map.find(second) else fail BadRoute.unknown_village(second)
   if from == to { fail Mistake.link_to_itself }

@@ -11,7 +11,7 @@ fn routes_in(text: Str) -> List<(Int, Int, Int)> {
 }
 
 test "names, dashes, blanks and comments work as in a map" {
-  text = "# Quotes: 2\n\n \u{200b}\n upper\tMILL – A\u{ad}sh: 900\r\ne\u{301}vora — Ash: 7\n"
+  text = "# Quotes: 2\n\n \u{200b}\n upper  MILL\t– A\u{ad}sh: 900\r\ne\u{301}vora — Ash: 7\n"
   expect routes_in(text) == [(1, 0, 900), (3, 0, 7)]
 }
 
@@ -41,6 +41,13 @@ test "anything but two different villages of the map is refused" {
   expect read(each(": 5", "Ash: 5", "Ash -Évora: 5")) fails :no_dash
   expect read("Ash - Évora -Upper Mill: 5") fails :stray_dash
   expect read("Ash - Évora # dug: 5") fails :bad_character
+}
+
+test "a comma, a semicolon or a tab is looked for after the cost and a missing name" {
+  name = each("Elm, Mill", "Elm; Mill", "Upper\tMill")
+  expect read("Ash - {name}: 1,200") fails :bad_cost
+  expect read(each("{name} -: 5", "- {name}: 5")) fails :missing_name
+  expect read(each("Tor - {name}: 5", "Ash - Évora - {name}: 5")) fails :run_together
 }
 
 test "a line break can't hide a route, beside the colon or in a comment" {

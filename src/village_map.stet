@@ -7,6 +7,9 @@ import ./network { Ends, Network }
 const stray_dash_message = "a link needs one dash with a space on each side, and no other word can "
   + "begin or end with a dash"
 
+const run_together_message =
+  "a name can't contain a comma, semicolon or tab, so give each link " + "its own line"
+
 pub table Mistake   | message: Text {
   not_utf8          | "the line isn't UTF-8 text"
   odd_line_ending   | "a line has to end in LF or CR LF"
@@ -14,6 +17,7 @@ pub table Mistake   | message: Text {
   no_dash           | "write a link as Ash - Birch, with a space on each side of the dash"
   stray_dash        | stray_dash_message
   missing_name      | "a link needs a village on each side of the dash"
+  run_together      | run_together_message
   link_to_itself    | "a link can't join a village to itself"
   too_many_villages | "a map can have at most {max_villages} villages"
   too_many_links    | "a map can have at most {max_links} links"
@@ -113,7 +117,9 @@ pub fn Draft.add_line(edit self, line: [u8]) {
 
 // Takes a link such as "Ash - Birch", a chain such as "Ash - Birch - Cedar", or a village that may
 // have no link, as in "Dale -". A blank line has no names, and nor does one that starts with #.
-fn names_on(line: [u8]) -> List<Text> { names_in(content_of(line) else return []) }
+fn names_on(line: [u8]) -> List<Text> {
+  names_in(content_of(line) else return [], allows_lone_village: true)
+}
 
 // Returns the line without the spaces around it, or none if it's blank or a comment.
 pub fn content_of(line: [u8]) -> Str? {
@@ -128,7 +134,7 @@ pub fn content_of(line: [u8]) -> Str? {
   if seen.is_empty() or seen.starts_with("#") { none } else { text }
 }
 
-pub fn names_in(text: Str) -> List<Text> {
+pub fn names_in(text: Str, allows_lone_village: Bool) -> List<Text> {
   if text.chars.any(c => c == '#' or (c != '\t' and c.is_unsafe_to_print())) {
     fail Mistake.bad_character
   }
@@ -136,8 +142,12 @@ pub fn names_in(text: Str) -> List<Text> {
   var names = split_names(text)
   if names.size == 1 { fail Mistake.no_dash }
   if names.any(name => has_stray_dash(name)) { fail Mistake.stray_dash }
-  if names is [_, ""] { names.truncate(1) }
+  if allows_lone_village and names is [_, ""] { names.truncate(1) }
   if names.has("") { fail Mistake.missing_name }
+  if names.any(name => name.has(',') or name.has(';')) or has_tab_in_a_name(text) {
+    fail Mistake.run_together
+  }
+
   names
 }
 
@@ -172,6 +182,13 @@ fn has_stray_dash(name: Str) -> Bool {
     ["-", "–", "—", "−"].any(dash => word.starts_with(dash) or word.ends_with(dash))
   })
 }
+
+// Cutting the text at its tabs makes more names only if one of them is between a name's words.
+fn has_tab_in_a_name(text: Str) -> Bool {
+  text.has('\t') and name_count(text.replace("\t", " - ")) > name_count(text)
+}
+
+fn name_count(text: Str) -> Int { split_names(text).count(name => not name.is_empty()) }
 
 // Leaves out what doesn't show, such as a zero-width space or a byte-order mark. A name is still
 // stored with them, since a joiner can change how the letters beside it are drawn.

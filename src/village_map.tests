@@ -46,10 +46,20 @@ test "a mistake is refused" {
   expect draft.add_line([0xff]) fails :not_utf8
 }
 
+test "a comma, a semicolon or a tab is looked for after the dashes, and before the rest" {
+  name = each("Elm, Mill", "Elm; Mill", "Upper\tMill")
+  expect read("{name} - Ash # dug") fails :bad_character
+  expect read(name) fails :no_dash
+  expect read("{name} - Ash -Birch") fails :stray_dash
+  expect read("{name} - Ash -") fails :missing_name
+  expect read("Ash - Ash - {name}") fails :run_together
+  expect read("a - b\n".repeat(256) + "a - {name}") fails :run_together
+}
+
 test "lines that end in something other than LF aren't run together into one chain" {
   ending = each("\r", "\u{b}", "\u{c}", "\u{85}", "\u{2028}", "\u{2029}")
   expect read("Ash - Birch{ending}Cedar - Dale") fails :odd_line_ending
-  expect links_in(read("Upper\tMill\t-\tDale")) == ["Upper Mill/Dale"]
+  expect links_in(read("Upper Mill\t-\tDale")) == ["Upper Mill/Dale"]
 }
 
 test "a comment that ends in a lone CR doesn't swallow the links after it" {
