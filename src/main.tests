@@ -1134,3 +1134,22 @@ test "a name can't hold a comma, a semicolon or a tab, though tabs can surround 
     }
   })
 }
+
+const like_a_cost = "a name can't end in a colon and a number, which looks like a route's cost"
+
+test "a route that's pasted into a map isn't taken for a new village" with scenarios {
+  with_maps(() => {
+    expect run_on_file("check", "{river}\n  Cedar - Elm: 3400\n  Glen - Tor: 900\n")
+      == refused(9, like_a_cost)
+
+    map = "# Masts,\tgates; cost: 900\n\tMast: North\t-\tMast 2 - Gate:2b\t\n"
+    expect run_on_file("show", map) == printed("""
+                   1  2
+      Mast: North  ○  ·
+      Mast 2       ○  ○
+      Gate:2b      ·  ○
+
+      ○ open   ● secured   × cut
+      """)
+  })
+}
