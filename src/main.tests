@@ -1153,3 +1153,20 @@ test "a route that's pasted into a map isn't taken for a new village" with scena
       """)
   })
 }
+
+test "a name can have a colon or a number, but can't end like a cost" (seed: u64) with scenarios {
+  var rng = random.new(seed)
+  stem = pick(edit rng, ["", "Elm", "Old Elm ", "Mast: North", "12", "Elm: 5", ":"])
+  gap = pick(edit rng, spaces + [""])
+
+  // A number can be too long for a cost, or for an Int, and still look like one.
+  digits = List.filled_by(1 + rng.below(25), _ => "{rng.below(10)}").join("")
+  with_maps(() => {
+    expect_name(edit rng, "{stem}:{gap}{digits}", like_a_cost)
+    for ending in ["", "{digits}b", "b{digits}", "+{digits}", "{digits} 5", "{digits}.5", "٥"] {
+      expect_name(edit rng, "{stem}:{gap}{ending}", none)
+    }
+
+    expect_name(edit rng, "{pick(edit rng, ["", "Elm", "Elm."])}{gap}{digits}", none)
+  })
+}

@@ -73,7 +73,10 @@ pub type Draft { names: List<Text>, links: List<Ends> }
 
 // Nothing in the name suggests that it was meant as more than a village's name.
 spec fn is_just_a_name(name: Str) -> Bool {
-  not has_stray_dash(name) and not name.has(',') and not name.has(';')
+  not has_stray_dash(name)
+    and not name.has(',')
+    and not name.has(';')
+    and not ends_like_a_cost(name)
 }
 
 spec fn are_distinct(names: [Text]) -> Bool {
@@ -181,6 +184,13 @@ fn has_stray_dash(name: Str) -> Bool {
   unicode.words(visible(name)).any(word => {
     ["-", "–", "—", "−"].any(dash => word.starts_with(dash) or word.ends_with(dash))
   })
+}
+
+// A route that's pasted into a map, as in "Glen - Tor: 900", would add a village called "Tor: 900".
+fn ends_like_a_cost(name: Str) -> Bool {
+  seen = visible(name)
+  digits = unicode.trim(seen.cut_last(':').1 else return false)
+  not digits.is_empty() and digits.bytes.all(byte => byte.is_digit())
 }
 
 // Cutting the text at its tabs makes more names only if one of them is between a name's words.
