@@ -20,7 +20,7 @@
 12. A link that's called the spare was open, and joins the same two villages as the link that was just
     cut.
 13. On a map with no repeated link, spares make no difference to any game or hint.
-14. No village's name has a comma or a semicolon.
+14. No village's name has a comma or a semicolon, or ends like a route's cost.
 
 ## Other rules
 - Names that differ only in capitals, in spacing or in how an accent was typed are one village, which
@@ -33,7 +33,9 @@
   difference to a name, a dash or a comment. A mark that changes the direction of text counts as a
   control character.
 - A line with several mistakes gets the first of these reasons that fits any of its names: # or a
-  control character, no separator, a stray dash, a missing name, and a comma, semicolon or tab.
+  control character, no separator, a stray dash, a missing name, a comma, semicolon or tab, and an
+  ending like a cost. Only then is it compared with the map and its limits.
+- A name ends like a cost however many digits it has there, and whatever kind of space is before them.
 - A repeated link is a second cable, so two villages that are joined twice are safe.
 - A link from a village to itself is refused, and so is a map with fewer than two villages.
 - A bad line that's typed at a terminal can be retyped. In a file or a pipe, it stops the command.

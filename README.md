@@ -41,6 +41,9 @@ A name can't contain a comma or a semicolon, or a tab between its words, so `Ash
 is refused. Tabs around a name are fine. Links that are run together by anything else still make one
 name, so `Ash - Birch → Cedar - Ash` is read as two villages.
 
+Nor can a name end in a colon and a number, so a route such as `Cedar - Elm: 3400` has to lose its cost
+before it's pasted into a map. `Mast: North`, `Mast 2` and `Gate:2b` are fine.
+
 Names that are only nearly the same, such as a name and its misspelling, or St Mary's with a straight
 and a curly apostrophe, are separate villages, with no warning. So check the count of villages, which
 `check` prints first.
@@ -158,8 +161,9 @@ src/evidence.stet proves why those decide it, and src/proofs/ has the other lemm
   in `check` and `suggest`.
 - **The map.** A line that's refused changes nothing. One that's accepted adds just the villages and
   links that it names, in order. The finished map has just those, and a game is played on the map
-  that it's given. No name in a map has a comma or a semicolon. Every name has passed the check for a
-  word that begins or ends with a dash. That the check finds each such word is only tested.
+  that it's given. No name in a map has a comma or a semicolon. Every name has passed the checks for a
+  word that begins or ends with a dash, and for an ending like a route's cost. That those two checks
+  find every such name is only tested.
 - **What's typed in a game.** A refused move, `hint`, `why`, `map` and `help` change nothing, not even
   the turn. A move that's accepted plays the link with that number, or one between those two villages,
   for the player's own side. The computer then replies once, unless the game is over.

@@ -731,7 +731,7 @@ test "the planned map can be printed alone" with scenarios {
 // Each of these could be taken for something else, at the start of a line or before a colon.
 const awkward_names: List<Text> = [
   "done",
-  "Mast: 5",
+  "Mast: 5b",
   ":",
   "7",
   "Saint-Denis",

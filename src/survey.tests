@@ -50,6 +50,13 @@ test "a comma, a semicolon or a tab is looked for after the cost and a missing n
   expect read(each("Tor - {name}: 5", "Ash - Évora - {name}: 5")) fails :run_together
 }
 
+test "a name that ends like a cost is looked for next" {
+  expect read("Elm: 5 - Ash") fails :bad_cost
+  expect read("Elm: 5 -: 5") fails :missing_name
+  expect read("Elm: 5 - Ash, Tor: 5") fails :run_together
+  expect read(each("Tor - Ash: 900: 5", "Ash - Évora - Elm: 5: 5")) fails :like_a_cost
+}
+
 test "a line break can't hide a route, beside the colon or in a comment" {
   text = each("Ash - Évora\r: 5", "Ash - Évora:\r5", "# Quotes\rAsh - Évora: 5")
   expect read(text) fails :odd_line_ending

@@ -8,7 +8,10 @@ const stray_dash_message = "a link needs one dash with a space on each side, and
   + "begin or end with a dash"
 
 const run_together_message =
-  "a name can't contain a comma, semicolon or tab, so give each link " + "its own line"
+  "a name can't contain a comma, semicolon or tab, so give each link its own line"
+
+const like_a_cost_message =
+  "a name can't end in a colon and a number, which looks like a route's cost"
 
 pub table Mistake   | message: Text {
   not_utf8          | "the line isn't UTF-8 text"
@@ -18,6 +21,7 @@ pub table Mistake   | message: Text {
   stray_dash        | stray_dash_message
   missing_name      | "a link needs a village on each side of the dash"
   run_together      | run_together_message
+  like_a_cost       | like_a_cost_message
   link_to_itself    | "a link can't join a village to itself"
   too_many_villages | "a map can have at most {max_villages} villages"
   too_many_links    | "a map can have at most {max_links} links"
@@ -151,6 +155,7 @@ pub fn names_in(text: Str, allows_lone_village: Bool) -> List<Text> {
     fail Mistake.run_together
   }
 
+  if names.any(name => ends_like_a_cost(name)) { fail Mistake.like_a_cost }
   names
 }
 

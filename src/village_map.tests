@@ -56,6 +56,15 @@ test "a comma, a semicolon or a tab is looked for after the dashes, and before t
   expect read("a - b\n".repeat(256) + "a - {name}") fails :run_together
 }
 
+test "a name that ends like a cost is looked for next, whichever name comes first" {
+  expect read("Elm: 5") fails :no_dash
+  expect read("Elm: 5 - Ash -Birch") fails :stray_dash
+  expect read("Elm: 5 - Ash -") fails :missing_name
+  expect read(each("Elm: 5 - Ash, Tor", "Ash - Elm: 1,200", "Ash - Elm:\t5")) fails :run_together
+  expect read("Ash - Ash - Elm: 5") fails :like_a_cost
+  expect read("a - b\n".repeat(256) + "a - b: 5") fails :like_a_cost
+}
+
 test "lines that end in something other than LF aren't run together into one chain" {
   ending = each("\r", "\u{b}", "\u{c}", "\u{85}", "\u{2028}", "\u{2029}")
   expect read("Ash - Birch{ending}Cedar - Dale") fails :odd_line_ending
