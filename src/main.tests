@@ -1170,3 +1170,17 @@ test "a name can have a colon or a number, but can't end like a cost" (seed: u64
     expect_name(edit rng, "{pick(edit rng, ["", "Elm", "Elm."])}{gap}{digits}", none)
   })
 }
+
+fn already_linked(link: Str) -> Text {
+  "village: {link} already has a link, so delete this route if it's been built\n"
+}
+
+test "planning in stages warns of the route that's already built" with scenarios {
+  with_maps(() => {
+    routes = "tor - ASH: 900\nBirch - Tor: 5000\n"
+    first = run_plan("Ash - Birch - Ash\nTor -\n", "Ash - Tor: 900\n", "--budget 1000 --map")
+    expect first == printed("Ash -\nBirch -\nTor -\nAsh - Birch\nBirch - Ash\nAsh - Tor")
+    expect run_plan(first.stdout, routes, "--map")
+      == CommandResult { stdout: "{first.stdout}Tor - Ash\n", stderr: already_linked("Tor - Ash") }
+  })
+}
