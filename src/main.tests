@@ -1184,3 +1184,27 @@ test "planning in stages warns of the route that's already built" with scenarios
       == CommandResult { stdout: "{first.stdout}Tor - Ash\n", stderr: already_linked("Tor - Ash") }
   })
 }
+
+test "a plan warns of just the routes that double a link of the map" (seed: u64) with scenarios {
+  var rng = random.new(seed), plan = model.random_plan(seed, 8, 256)
+  plan.pairs.truncate(rng.below(plan.pairs.size + 1))
+  map = output.map_text(plan)
+  routes = model.random_quotes(edit rng, plan.villages, rng.below(30))
+    .map(quote => "{output.pair_text(quote.pair).upper_ascii()}: {quote.cost}\n")
+    .join("")
+  budget = pick(edit rng, ["", "--budget {rng.below(20)}"])
+  linked = plan.pairs.map(pair => output.pair_text(pair))
+    + plan.pairs.map(((from, to)) => output.pair_text((to, from)))
+  with_maps(() => {
+    answer = run_plan(map, routes, budget)
+    var warnings = ""
+    for line in answer.stdout.cut_text(" villages, ").0.lines() {
+      (link, some(_)) = line.trim().cut(':') else continue
+      if linked.has(link) { warnings.add(already_linked(link)) }
+    }
+
+    for result in [answer, run_plan(map, routes, "--map {budget}")] {
+      expect result.exit_code == 0 and result.stderr == warnings
+    }
+  })
+}
