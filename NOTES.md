@@ -21,6 +21,7 @@
     cut.
 13. On a map with no repeated link, spares make no difference to any game or hint.
 14. No village's name has a comma or a semicolon, or ends like a route's cost.
+15. A plan never doubles a link of my map without telling me.
 
 ## Other rules
 - Names that differ only in capitals, in spacing or in how an accent was typed are one village, which
@@ -57,6 +58,8 @@
 - A route's line with several mistakes gets one reason. Its cost is looked at first, then how its
   villages are written, and then whether they're on the map. An unknown village is spelled as the
   route has it.
+- A plan's warnings are written before the plan. A refused plan gets none, and nor do two chosen routes
+  that only double each other.
 - The 5,001st route is refused at its line. Blanks and comments don't count.
 - `--map` puts a space before a village whose name begins with a byte-order mark, so that the mark is
   read back too.

@@ -113,6 +113,12 @@ least budget that would be, or how short the map is even with every route. `--ma
 planned map. A plan that would take the map past 256 links is refused. The budget that `plan` names
 takes no account of the 256 links, so on a nearly full map, the plan for that budget can be refused.
 
+If you build in stages, delete the routes that you've built before you plan again. Otherwise one can be
+chosen a second time, as a second cable. For each chosen route whose villages FILE already links
+directly, `plan` writes a warning on standard error, with or without `--map`:
+
+    village: Ash - Tor already has a link, so delete this route if it's been built
+
 ## How it knows
 With the cutter moving first, the securer wins just when the map has two spanning trees that share no
 link: when a link of one is cut, a link of the other mends it. Otherwise the villages fall into some
@@ -158,7 +164,8 @@ src/evidence.stet proves why those decide it, and src/proofs/ has the other lemm
   budget. No allowed choice beats it, by the five tests above. If any makes the map safe then the plan
   does, and none does so for less. The budget that it names is the least that would make the map safe,
   and it's right about how short the map is with every route. "Safe" and "short" mean the same here as
-  in `check` and `suggest`.
+  in `check` and `suggest`. The list of warnings has one for each chosen route that doubles a link of
+  the map. That `plan` prints that list, and that it has no others, is only tested.
 - **The map.** A line that's refused changes nothing. One that's accepted adds just the villages and
   links that it names, in order. The finished map has just those, and a game is played on the map
   that it's given. No name in a map has a comma or a semicolon. Every name has passed the checks for a

@@ -147,6 +147,12 @@ fn add_route(edit survey: Survey, number: Int, line: [u8]) {
 fn plan(survey: Survey, planning: Planning) -> Text {
   proposal = planner.propose(survey.map.network, survey.routes, planning.budget?.amount)
   planned = survey.map.with_links(proposal.routes.map(route => route.ends))
+
+  // These come before the plan, since the command stops if whatever reads that does.
+  for warning in report.warnings(survey.map, proposal.routes) {
+    io.print_error("village: {warning}")
+  }
+
   if planning.prints_map { report.map_file(planned) } else { report.plan(planned, proposal) }
 }
 

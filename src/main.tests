@@ -588,7 +588,7 @@ test "joining a cut-off village matters more than two spares" with scenarios {
 test "of two free routes that would do the same, the earlier is planned" with scenarios {
   with_maps(() => {
     routes = "Ash - Birch: 70\nBirch - Cedar: 0\nAsh - Cedar: 0\n\ndone\n# Tor is still to survey\n"
-    expect run_plan("Ash - Birch - Cedar - Ash\nCedar - Tor\n", routes) == printed("""
+    answer = printed("""
       Build 1 route, at a cost of 0.
 
         Birch - Cedar: 0
@@ -613,6 +613,8 @@ test "of two free routes that would do the same, the earlier is planned" with sc
       Tree A is whole: 1, 2, 4
       Tree B is in two halves: 3, 5
       """)
+    expect run_plan("Ash - Birch - Cedar - Ash\nCedar - Tor\n", routes)
+      == CommandResult { ..answer, stderr: already_linked("Birch - Cedar") }
   })
 }
 
@@ -716,7 +718,7 @@ test "the planned map can be printed alone" with scenarios {
     Birch - Mast: North: 5
     """
   with_maps(() => {
-    expect run_plan("Mast: North -\nAsh - Birch\n", routes, "--map") == printed("""
+    answer = printed("""
       Mast: North -
       Ash -
       Birch -
@@ -725,6 +727,8 @@ test "the planned map can be printed alone" with scenarios {
       Birch - Ash
       Ash - Mast: North
       """)
+    expect run_plan("Mast: North -\nAsh - Birch\n", routes, "--map")
+      == CommandResult { ..answer, stderr: already_linked("Birch - Ash") }
   })
 }
 
@@ -1206,5 +1210,20 @@ test "a plan warns of just the routes that double a link of the map" (seed: u64)
     for result in [answer, run_plan(map, routes, "--map {budget}")] {
       expect result.exit_code == 0 and result.stderr == warnings
     }
+  })
+}
+
+test "a warning has the whole of a name, however long or odd it is" with scenarios {
+  name = each("Ash".repeat(1000), "\u{feff}A\u{200c}sh", "\"Ash\" \\ \{x}")
+  with_maps(() => {
+    expect run_plan("Tor - {name}\n", "Tor - {name}: 1\n").stderr == already_linked("Tor - {name}")
+  })
+}
+
+test "a refused plan gets no warning" with scenarios {
+  map = "Ash - Birch\n".repeat(254) + "Birch - Tor\nElm -\n"
+  with_maps(() => {
+    expect run_plan(map, "Birch - Tor: 1\nElm - Ash: 2\n", each("", "--map"))
+      == CommandResult { exit_code: 1, stderr: "village: a map can have at most 256 links\n" }
   })
 }

@@ -6,7 +6,7 @@ import ./game { Game }
 import ./masks { Link, Links, Villages, max_links }
 import ./network { Ends }
 import ./planner { Proposal }
-import ./survey
+import ./survey { Route }
 import ./verdict { Verdict }
 import ./village_map { VillageMap }
 
@@ -78,6 +78,31 @@ pub fn plan(planned: VillageMap, proposal: Proposal) -> Text {
   }
 
   "{text}\n{outlook}\n\n{check(planned)}"
+}
+
+// A route beside one of the map's own links may be a second cable, or the one that was built
+// there.
+pub fn warnings(map: VillageMap, chosen: [Route]) -> List<Text> {
+  proved require every route in chosen {
+    route.ends.from < map.names.size and route.ends.to < map.names.size
+  }
+
+  // No link is doubled in silence.
+  claim every route in chosen {
+    every ends in map.network.ends {
+      if ends.are(route.ends.from, route.ends.to) { result.has(already_linked(map, route.ends)) }
+    }
+  }
+
+  chosen
+    .filter(route => not map.network.links_joining(route.ends.from, route.ends.to).is_empty())
+    .map(route => already_linked(map, route.ends))
+}
+
+fn already_linked(map: VillageMap, ends: Ends) -> Text {
+  proved require ends.from < map.names.size, ends.to < map.names.size
+
+  "{pair_name(map, ends)} already has a link, so delete this route if it's been built"
 }
 
 // Writes the map so that it reads back the same. The villages come first, to keep their order.
