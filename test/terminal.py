@@ -25,6 +25,15 @@ assert game.returncode == 0 and game.stdout.endswith("Ash is cut off. You win!\n
 typed = run(["check"], b"Ash - Birch\ndone\n")
 assert typed.returncode == 0 and typed.stdout.startswith("2 villages, 1 link\n"), typed
 
+# A real terminal keeps only the first 4,095 bytes of a line.
+chain = " - ".join(f"Upper Village {number % 50:03}" for number in range(251)).encode()
+pasted = run(["check"], chain + b"\nAsh - Birch\ndone\n")
+assert len(chain) == 5017
+assert pasted.returncode == 0 and pasted.stdout.startswith("2 villages, 1 link\n"), pasted
+assert pasted.stderr.endswith(
+    "That line was left out: a typed line can have at most 4,000 bytes, so split it or use a file.\n"
+), pasted
+
 # A file's bad line can't be retyped, so it stops the command.
 with open("map.txt", "w") as file:
     file.write("Ash - Birch - Ash\nBirch Cedar\n")
