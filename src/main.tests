@@ -1227,3 +1227,46 @@ test "a refused plan gets no warning" with scenarios {
       == CommandResult { exit_code: 1, stderr: "village: a map can have at most 256 links\n" }
   })
 }
+
+const too_long = "a typed line can have at most 4,000 bytes, so split it or use a file"
+
+// Pads the line to this many bytes. A no-break space has two, but would stop `done` from being
+// read.
+fn Line.padded(self, size: Int) -> Text {
+  wide = if self is :done(_) { "" } else { "\u{a0}".repeat(100) }
+  @written() + wide + " ".repeat(size - @written().size - wide.size)
+}
+
+test "a line of any kind is left out if it's long, but only at a terminal" (seed: u64)
+    with scenarios {
+  var rng = random.new(seed), lines: List<Line> = [:villages("Ash - Birch")]
+  for _ in 0..6 { lines.push(random_line(edit rng)) }
+  texts = lines.map(line => line.padded([300, 3999, 4000, 4001, 4095, 5017][rng.below(6)]))
+
+  var typed = "Elm - Tor\n", taken = "Elm - Tor\n", reasons = List<Text>()
+  for at, line in lines {
+    if line is :done(_) and texts[at].size <= 4000 { break }
+    typed.add(texts[at] + "\n")
+    if texts[at].size > 4000 {
+      reasons.push(too_long)
+    } else if line is :bad(_, reason) {
+      reasons.push(reason)
+    } else {
+      taken.add(line.written() + "\n")
+    }
+  }
+
+  with_maps(() => {
+    process = start_command("show", has_terminal: true)
+    process.type_text(typed + Line.done("done").padded(4000) + "\n")
+    expect process.wait_for_exit(10m) == 0
+    shown = process.terminal_output().replace("\r\n", "\n")
+    expect shown.lines().filter(line => line.contains("left out")).map(line => "{line}")
+      == reasons.map(reason => "That line was left out: {reason}.")
+    expect shown.ends_with("\n" + run_on_file("show", taken).stdout)
+
+    expected = expected_for("show", lines)
+    expect run_on_file("show", texts.join("\n")) == expected
+    expect run_command("show", input: texts.join("\n")) == expected
+  })
+}
