@@ -40,6 +40,8 @@
 - A repeated link is a second cable, so two villages that are joined twice are safe.
 - A link from a village to itself is refused, and so is a map with fewer than two villages.
 - A bad line that's typed at a terminal can be retyped. In a file or a pipe, it stops the command.
+- The limit of 4,000 typed bytes goes for blanks, comments and `done` too, but not for moves. A
+  byte-order mark that starts a line doesn't count toward it.
 - Below `done`, the reason is always "only comments can follow done". That goes for a second `done`,
   and for a comment that would be refused anywhere, because it isn't UTF-8 or has a break inside it.
 - A map that starts in pieces is a win for the cutter, with no moves.

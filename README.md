@@ -28,6 +28,10 @@ reads its moves there.
     # A village that has no link yet:
     Tor -
 
+A terminal can lose the end of a long line, so a map line of over 4,000 bytes that's typed or pasted
+there is left out, and you're told. Split it, or use a file. Files and pipes have no such limit, and
+anything that's named as FILE counts as a file, so don't name `/dev/stdin` to type a map.
+
 Villages are separated by one `-`, `–` or `—` with a space on each side. That brings three limits:
 - No other word can begin or end with one of those, or with a minus sign (`−`), except in a comment.
   So `Ash - Birch -Cedar` is refused, and "Ober- und Unterdorf" has to be written
@@ -186,6 +190,7 @@ claims, that comparing two names always finishes, and that memory doesn't run ou
 **Where the proofs stop.** They begin once a line has been split into names or read as a number, and
 end at the values that are to be printed. The rest is **only tested:**
 - Passing a file's or a terminal's lines to the map, and that none is dropped, even below `done`.
+  That includes leaving out a typed line that's too long.
 - Splitting a line into names, refusing a tab inside one, and which names count as the same.
 - That every well-written line or move is understood.
 - Reading the routes and the budget, giving them to the proved code, and adding the chosen routes to

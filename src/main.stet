@@ -61,6 +61,12 @@ Sides is cli.Cli { player as "--as", first as "--first" }
 type BadLine { number: Int, reason: Text }
 type BadRoutes { line: BadLine }
 
+// A terminal drops what's past 4,095 bytes of a line, and doesn't say so.
+const max_typed_bytes = 4000
+
+const too_long_message = "a typed line can have at most {max_typed_bytes.with_commas()} bytes, "
+  + "so split it or use a file"
+
 const typing_help = """
   Type your map, with a line for each link, such as: Ash - Birch
   For a village with no link yet, type: Cedar -
@@ -103,21 +109,37 @@ fn read_map(
   each_line_until_done(is_typed or moves_follow, next_line, (number, line) => {
     draft.add_line(line) catch mistake {
       if not is_typed { fail BadLine { number, reason: mistake.message } }
-      io.print_error("That line was left out: {mistake.message}.")
+      say_left_out(mistake.message)
     }
   })
 
   draft.finish()
 }
 
+fn say_left_out(reason: Str) { io.print_error("That line was left out: {reason}.") }
+
 // This isn't an io.Reader, which stays at its end once it gets there. Someone who ends their map
 // with Ctrl-D still has moves to type.
 fn read_stdin_line() -> List<u8>? { io.read_stdin_line(system.no_limit) }
 
+// A line that may have lost its end is left out, even if the rest looks like a comment or "done".
+fn read_typed_line() -> List<u8>? {
+  loop {
+    line = try read_stdin_line()
+    if line.size <= max_typed_bytes { return line }
+    say_left_out(too_long_message)
+  }
+}
+
 // Moves come from standard input, so they can only follow a map that's read from there.
 fn load_map(file: cli.File?, moves_follow: Bool = false) -> VillageMap {
-  named =
-    file else return read_map(Terminal.is_terminal(:input), moves_follow, () => read_stdin_line())
+  named = file else {
+    is_typed = Terminal.is_terminal(:input)
+    return read_map(is_typed, moves_follow, () => {
+      if is_typed { read_typed_line() } else { read_stdin_line() }
+    })
+  }
+
   var input = io.reader(named.path())
   read_map(is_typed: false, moves_follow: false, next_line: () => input.read_line())
 }

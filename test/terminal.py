@@ -34,6 +34,12 @@ assert pasted.stderr.endswith(
     "That line was left out: a typed line can have at most 4,000 bytes, so split it or use a file.\n"
 ), pasted
 
+# A line's ending doesn't count. Ctrl-V keeps a CR as it is, and Ctrl-D twice ends a line with nothing.
+for ending in [b"\n", b"\x16\r\n", b"\x04\x04"]:
+    for size, counts in [(4000, "3 villages, 2 links\n"), (4001, "2 villages, 1 link\n")]:
+        edge = run(["check"], b"Ash - Birch\n" + b"Ash - Tor".ljust(size) + ending + b"done\n")
+        assert edge.returncode == 0 and edge.stdout.startswith(counts), edge
+
 # A file's bad line can't be retyped, so it stops the command.
 with open("map.txt", "w") as file:
     file.write("Ash - Birch - Ash\nBirch Cedar\n")
