@@ -1270,3 +1270,42 @@ test "a line of any kind is left out if it's long, but only at a terminal" (seed
     expect run_command("show", input: texts.join("\n")) == expected
   })
 }
+
+test "the ending names every village outside the largest piece" with scenarios {
+  with_maps(() => {
+    expect run_on_file("watch", "Ash - Birch - Cedar - Ash\nElm -\nFord - Glen\n") == printed("""
+
+             1  2  3  4
+      Ash    ○  ·  ○  ·
+      Birch  ○  ○  │  ·
+      Cedar  ·  ○  ○  ·
+      Elm    ·  ·  ·  ·
+      Ford   ·  ·  ·  ○
+      Glen   ·  ·  ·  ○
+
+      ○ open   ● secured   × cut
+
+      Elm, Ford and Glen are cut off. The cutter wins.
+      """)
+    expect run_command("play map.txt").stdout
+      .contains("\nElm, Ford and Glen are cut off. The computer wins.\n")
+  })
+}
+
+test "of two largest pieces, the one whose first village is later isn't cut off" with scenarios {
+  with_maps(() => {
+    expect run_on_file("watch", "Ash -\nBirch -\nTor -\nBirch - Cedar\nDale - Ash\n") == printed("""
+
+             1  2
+      Ash    ·  ○
+      Birch  ○  │
+      Tor    │  │
+      Cedar  ○  │
+      Dale   ·  ○
+
+      ○ open   ● secured   × cut
+
+      Ash, Tor and Dale are cut off. The cutter wins.
+      """)
+  })
+}
