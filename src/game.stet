@@ -1,5 +1,5 @@
 // The rules of the game.
-import ./masks { Link, Links }
+import ./masks { Link, Links, Villages }
 import ./network { Network }
 
 pub table Side | verb: Str | past: Str {
@@ -161,6 +161,18 @@ pub fn Game.winner(self) -> Side? {
 
   if @network.joins_all(@secured) { return :securer }
   if @network.joins_all(@standing()) { none } else { :cutter }
+}
+
+// Returns the villages that are said to be cut off when the cutter wins.
+pub fn Game.cut_off(self) -> Villages {
+  // The villages that aren't cut off are all still joined, and none that's cut off is joined to them.
+  claim every from in 0..@network.village_count {
+    every to in 0..@network.village_count {
+      if not result.has(from) { result.has(to) != @network.connects(@standing(), from, to) }
+    }
+  }
+
+  @network.pieces(@standing()).min_by(piece => piece.size()) else never
 }
 
 // Cuts or secures the link, according to whose turn it is.

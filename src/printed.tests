@@ -186,7 +186,8 @@ pub fn Position.expect_drawing(self, text: Str) {
   expect marks.sorted() == expected.sorted()
 }
 
-// The villages that are said to be cut off have to be one whole piece of what's left.
+// The villages that are said to be cut off have to be all those outside the largest piece, in the
+// map's order. On a tie, the largest is the one whose first village comes latest.
 pub fn Position.expect_ending(self, text: Str) {
   ending =
     unwrapped(text).cut_text("× cut").1 else unwrapped(text).cut_text("no links.").1 else never
@@ -197,7 +198,11 @@ pub fn Position.expect_ending(self, text: Str) {
   stranded =
     names.replace(",", " ").words().filter(word => word.starts_with("v")).map(name => village(name))
   labels = @labels(@open())
-  expect stranded.sorted() == List
-    .filled_by(@plan.villages, each => each)
-    .filter(each => labels[each] == labels[stranded[0]])
+  in_order = List.filled_by(@plan.villages, each => each).reversed()
+  largest = labels.max_by(label => (
+    labels.count(each => each == label),
+    in_order.find_where(each => labels[each] == label) else never,
+  )) else never
+  expect stranded == in_order.filter(each => labels[each] != largest)
+  expect names.ends_with(if stranded.size == 1 { " is" } else { " are" })
 }

@@ -193,8 +193,7 @@ pub fn ending(map: VillageMap, game: Game) -> Text {
 
   if game.winner() == :securer { return "The secured links join every village." }
 
-  stranded = game.network.pieces(game.standing()).min_by(piece => piece.size()) else never
-  names = names_of(map, stranded)
+  names = names_of(map, game.cut_off())
   if names is [only] { return "{only} is cut off." }
   "{names[..names.size - 1].join(", ")} and {names[names.size - 1]} are cut off."
 }

@@ -364,3 +364,11 @@ test "watch secures every spare, and says so when that's a new reason" (seed: u6
     was_spare = is_spare
   }
 }
+
+test "a map in any number of pieces is told all that's cut off" (seed: u64, player: Side) {
+  var rng = random.new(seed), plan = model.random_plan(seed, 64, 256)
+  plan.pairs.truncate(rng.below(plan.villages - 1))
+  text = printed.map_text(plan)
+  Position { plan }.expect_ending(watch(printed.enter(text), :cutter))
+  Position { plan }.expect_ending(start(text, player, :cutter).1)
+}
