@@ -22,6 +22,7 @@
 13. On a map with no repeated link, spares make no difference to any game or hint.
 14. No village's name has a comma or a semicolon, or ends like a route's cost.
 15. A plan never doubles a link of my map without telling me.
+16. When the cutter wins, the villages not called cut off are all still joined.
 
 ## Other rules
 - Names that differ only in capitals, in spacing or in how an accent was typed are one village, which
@@ -45,6 +46,8 @@
 - Below `done`, the reason is always "only comments can follow done". That goes for a second `done`,
   and for a comment that would be refused anywhere, because it isn't UTF-8 or has a break inside it.
 - A map that starts in pieces is a win for the cutter, with no moves.
+- When the cutter wins, every village outside the largest piece is called cut off, in the map's order.
+  On a tie, the largest is the one whose first village comes latest.
 - A move that's refused costs no turn, and there's no undo. The end of the input counts as `quit`.
 - Naming two villages that have several links plays the lowest one that's still open.
 - The computer is repeatable, and doesn't resign: in a lost game it secures the spare if there is one,

@@ -148,6 +148,9 @@ src/evidence.stet proves why those decide it, and src/proofs/ has the other lemm
   changes just one link and passes the turn. Any open link can be played until the game is over, and
   nothing else can. The securer is the winner exactly when secured links join every village, and the
   cutter exactly when the uncut links don't.
+- **Who's cut off.** When the cutter wins, some villages are picked as cut off, but never all. The rest
+  are all still joined, and none that's picked is joined to them. That the rest are the largest piece,
+  and that the ending names those picked, are only tested.
 - **Verdicts.** Every position gets one, and the side that it favors is the one that has a won game.
   In a finished game, that's the winner.
 - **Evidence.** Each verdict has two spanning trees that share no link, or groups with too few links

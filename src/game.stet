@@ -1,5 +1,5 @@
 // The rules of the game.
-import ./masks { Link, Links, Villages }
+import ./masks { Link, Links, Village, Villages }
 import ./network { Network }
 
 pub table Side | verb: Str | past: Str {
@@ -163,16 +163,34 @@ pub fn Game.winner(self) -> Side? {
   if @network.joins_all(@standing()) { none } else { :cutter }
 }
 
-// Returns the villages that are said to be cut off when the cutter wins.
+// Returns the villages outside the largest piece that's left. On a tie, the largest is the one
+// whose first village comes latest.
 pub fn Game.cut_off(self) -> Villages {
-  // The villages that aren't cut off are all still joined, and none that's cut off is joined to them.
+  claim if @winner() == :cutter {
+    any village in 0..@network.village_count { result.has(village) }
+  } by {
+    @network.joined_is_one_piece(@standing())
+  }
+
+  // Some villages aren't cut off. They're all still joined, and no other is joined to them.
+  claim any village in 0..@network.village_count { not result.has(village) }
   claim every from in 0..@network.village_count {
     every to in 0..@network.village_count {
       if not result.has(from) { result.has(to) != @network.connects(@standing(), from, to) }
     }
   }
 
-  @network.pieces(@standing()).min_by(piece => piece.size()) else never
+  largest = @network.pieces(@standing()).reversed().max_by(piece => piece.size()) else never
+  var outside = Villages.empty()
+  for village in 0..@network.village_count {
+    invariant every other: Village {
+      outside.has(other) == (other < village and not largest.has(other))
+    }
+
+    if not largest.has(village) { outside.add(village) }
+  }
+
+  outside
 }
 
 // Cuts or secures the link, according to whose turn it is.

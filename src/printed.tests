@@ -199,10 +199,12 @@ pub fn Position.expect_ending(self, text: Str) {
     names.replace(",", " ").words().filter(word => word.starts_with("v")).map(name => village(name))
   labels = @labels(@open())
   in_order = List.filled_by(@plan.villages, each => each).reversed()
-  largest = labels.max_by(label => (
-    labels.count(each => each == label),
-    in_order.find_where(each => labels[each] == label) else never,
-  )) else never
+  largest = labels.max_by(
+    label => (
+      labels.count(each => each == label),
+      in_order.find_where(each => labels[each] == label) else never,
+    )
+  ) else never
   expect stranded == in_order.filter(each => labels[each] != largest)
   expect names.ends_with(if stranded.size == 1 { " is" } else { " are" })
 }

@@ -189,7 +189,7 @@ fn bottleneck(map: VillageMap, verdict: Verdict) -> Text {
 
 // Says how a finished game was won.
 pub fn ending(map: VillageMap, game: Game) -> Text {
-  proved require map.is_played_in(game)
+  proved require map.is_played_in(game), game.winner() is not none
 
   if game.winner() == :securer { return "The secured links join every village." }
 
