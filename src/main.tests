@@ -1237,17 +1237,26 @@ fn Line.padded(self, size: Int) -> Text {
   @written() + wide + " ".repeat(size - @written().size - wide.size)
 }
 
+// A terminal takes a CR for Enter, so a comment with a link after its CR arrives as two lines.
+fn Line.as_typed(self) -> List<Line> {
+  text = @written()
+  (comment, some(link)) = text.cut('\r') else return [self]
+  [:remark(comment), :villages(link)]
+}
+
 test "a line of any kind is left out if it's long, but only at a terminal" (seed: u64)
     with scenarios {
   var rng = random.new(seed), lines: List<Line> = [:villages("Ash - Birch")]
   for _ in 0..6 { lines.push(random_line(edit rng)) }
-  texts = lines.map(line => line.padded([300, 3999, 4000, 4001, 4095, 5017][rng.below(6)]))
+  sizes = [300, 3999, 4000, 4001, 4095, 5017]
+  saved = lines.map(line => line.padded(sizes[rng.below(sizes.size)])).join("\n")
 
   var typed = "Elm - Tor\n", taken = "Elm - Tor\n", reasons = List<Text>()
-  for at, line in lines {
-    if line is :done(_) and texts[at].size <= 4000 { break }
-    typed.add(texts[at] + "\n")
-    if texts[at].size > 4000 {
+  for line in lines.flat_map(line => line.as_typed()) {
+    size = sizes[rng.below(sizes.size)]
+    if line is :done(_) and size <= 4000 { break }
+    typed.add(line.padded(size) + "\n")
+    if size > 4000 {
       reasons.push(too_long)
     } else if line is :bad(_, reason) {
       reasons.push(reason)
@@ -1266,8 +1275,8 @@ test "a line of any kind is left out if it's long, but only at a terminal" (seed
     expect shown.ends_with("\n" + run_on_file("show", taken).stdout)
 
     expected = expected_for("show", lines)
-    expect run_on_file("show", texts.join("\n")) == expected
-    expect run_command("show", input: texts.join("\n")) == expected
+    expect run_on_file("show", saved) == expected
+    expect run_command("show", input: saved) == expected
   })
 }
 
