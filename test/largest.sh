@@ -68,3 +68,8 @@ expect_output '64 villages, 256 links' check planned
 expect_output 'If the cutter moves first, the securer wins.' check planned
 expect_output 'Build 124 routes' plan sparse routes
 expect_output 'Build 9 routes' plan sparse routes --budget 9000000000
+
+# Every link of the longest chain is doubled, and each gets its warning.
+sed 's/$/: 1/' chain > again
+expect_output 'Build 63 routes' plan chain again 2> warnings
+[ "$(grep -c 'already has a link' warnings)" = 63 ]

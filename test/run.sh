@@ -33,3 +33,8 @@ expect_text out usage
 maps=$(dirname "$0")/../maps
 expect_exit 0 "$PROGRAM" plan "$maps/river.txt" "$maps/river-routes.txt"
 expect_text out 'Build 2 routes, at a cost of 4300.'
+
+# A doubled link is warned of even if the plan can't be written.
+printf 'Ash - Birch: 5\n' > routes
+expect_exit 2 sh -c '"$PROGRAM" plan triangle routes > /dev/full'
+expect_text err 'village: Ash - Birch already has a link'
