@@ -1246,6 +1246,7 @@ fn Line.as_typed(self) -> List<Line> {
 
 test "a line of any kind is left out if it's long, but only at a terminal" (seed: u64)
     with scenarios {
+  set_time_limit(120s)
   var rng = random.new(seed), lines: List<Line> = [:villages("Ash - Birch")]
   for _ in 0..6 { lines.push(random_line(edit rng)) }
   sizes = [300, 3999, 4000, 4001, 4095, 5017]
