@@ -8,25 +8,24 @@
    spanning trees that share no link, or groups of villages with too few links between them.
 4. The computer never loses a won game, on either side, and nor do I if I follow its hints.
 5. The new links that it suggests really change the winner, and no fewer would.
-6. The map that's played is the one I entered. A line or a move that can't be understood is refused
-   with the reason, and changes nothing.
-7. No word of a village's name begins or ends with a dash, which is any of `-`, `–`, `—` and `−`.
-8. No line of my map or my routes is dropped in silence: it's a blank, a comment or `done`, or it's
-   taken in, or it's refused with the reason.
-9. A plan uses only my routes, each once at most, and never passes my budget.
-10. No allowed choice beats the plan. In particular, if any makes the map safe then the plan does, and
-    none does so for less.
-11. The map that `--map` prints reads back as exactly the planned map.
-12. A link that's called the spare was open, and joins the same two villages as the link that was just
+6. The map that's played is the one I entered, and no line of it or of my routes is dropped in silence.
+   A line is a blank, a comment or `done`, or it's taken in, or it's refused with the reason. A move
+   that can't be understood is refused with the reason too. Whatever is refused changes nothing.
+7. No village's name has a comma or a semicolon, or ends like a route's cost, and no word of one begins
+   or ends with a dash, which is any of `-`, `–`, `—` and `−`.
+8. A plan uses only my routes, each once at most, and never passes my budget. No allowed choice beats
+   it. In particular, if any makes the map safe then the plan does, and none does so for less.
+9. A plan never doubles a link of my map without telling me.
+10. The map that `--map` prints reads back as exactly the planned map.
+11. A link that's called the spare was open, and joins the same two villages as the link that was just
     cut.
-13. On a map with no repeated link, spares make no difference to any game or hint.
-14. No village's name has a comma or a semicolon, or ends like a route's cost.
-15. A plan never doubles a link of my map without telling me.
-16. When the cutter wins, the villages not called cut off are all still joined.
+12. When the cutter wins, the villages not called cut off are all still joined.
 
 ## Other rules
-- Names that differ only in capitals, in spacing or in how an accent was typed are one village, which
-  is shown as it was first written. Turkish İ and ı are the exception, and don't match i and I.
+- Names that differ only in capitals, in the amount of space between their words or in how an accent
+  was typed are one village, which is shown as it was first written. A space or an accent that's left
+  out makes another name, so `UpperMill` isn't `Upper Mill`, and `ΑΘΗΝΑ` isn't `Αθήνα`. Turkish İ and ı
+  don't match i and I.
 - A name can't contain # or a control character. A tab counts as a space around a name, and anywhere
   in a move.
 - Lines end in LF or CR LF. A line that has another kind of break inside it, such as a lone CR, is
