@@ -3,20 +3,29 @@ import random
 import unicode
 import server/scenarios { CommandResult, becomes_true, run_command, start_command }
 import ./model
-import ./printed as output
+import ./printed
 
 const square = "Ash - Birch - Cedar - Dale - Ash - Cedar\nBirch - Dale\n"
 const two_towns = "Ash - Birch - Ash - Cedar - Dale - Cedar\n"
 
-fn with_maps(scene: fn()) {
-  scenarios.run(main, autostart: false, files: [("square", square), ("towns", two_towns)], scene)
+fn with_program(scene: fn()) { scenarios.run(main, autostart: false, scene) }
+
+// Runs a command on a file that holds this map. The rest of the command line follows its name.
+fn run_on_file(command: Str, map: [u8], rest: Str = "", input: Str = "") -> CommandResult {
+  scenarios.write_file("map.txt", map)
+  run_command("{command} map.txt {rest}".trim(), input)
 }
 
-fn printed(text: Str) -> CommandResult { CommandResult { stdout: "{text}\n" } }
+fn run_plan(map: [u8], routes: [u8], options: Str = "") -> CommandResult {
+  scenarios.write_file("routes.txt", routes)
+  run_on_file("plan", map, "routes.txt {options}")
+}
+
+fn answered(text: Str) -> CommandResult { CommandResult { stdout: "{text}\n" } }
 
 test "a safe map is shown its two trees" with scenarios {
-  with_maps(() => {
-    expect run_command("check square") == printed("""
+  with_program(() => {
+    expect run_on_file("check", square) == answered("""
       4 villages, 6 links
 
       If the cutter moves first, the securer wins.
@@ -39,8 +48,8 @@ test "a safe map is shown its two trees" with scenarios {
 }
 
 test "a weak map is shown its bottleneck" with scenarios {
-  with_maps(() => {
-    expect run_command("check", input: two_towns) == printed("""
+  with_program(() => {
+    expect run_command("check", input: two_towns) == answered("""
       4 villages, 5 links
 
       If the cutter moves first, the cutter wins.
@@ -63,7 +72,7 @@ test "a weak map is shown its bottleneck" with scenarios {
 }
 
 test "a bad map, a missing file and a bad command are each refused" with scenarios {
-  with_maps(() => {
+  with_program(() => {
     expect run_command("check", input: "a - b\n\nb - B\n") == CommandResult {
       exit_code: 1,
       stderr: "village: line 3: a link can't join a village to itself\n",
@@ -78,7 +87,7 @@ test "a bad map, a missing file and a bad command are each refused" with scenari
 }
 
 test "someone at a terminal can retype a bad line" with scenarios {
-  with_maps(() => {
+  with_program(() => {
     process = start_command("check", has_terminal: true)
     process.type_text("Ash - Birch\nBirch - Cedar - cedar\nBirch - Ash\ndone\n")
     expect process.wait_for_exit(1m) == 0
@@ -88,8 +97,8 @@ test "someone at a terminal can retype a bad line" with scenarios {
 }
 
 test "a map can be drawn" with scenarios {
-  with_maps(() => {
-    expect run_command("show towns") == printed("""
+  with_program(() => {
+    expect run_on_file("show", two_towns) == answered("""
              1  2  3  4  5
       Ash    ○  ○  ○  ·  ·
       Birch  ○  ○  │  ·  ·
@@ -103,17 +112,17 @@ test "a map can be drawn" with scenarios {
 
 test "any map is drawn as it was entered, from a file or a pipe" (seed: u64) with scenarios {
   plan = model.random_plan(seed, 64, 256)
-  text = output.map_text(plan).replace("\n", "\r\n\n# A comment - not a link\n")
-  scenarios.run(main, autostart: false, files: [("drawn", text)], () => {
-    position = output.Position { plan }
-    position.expect_drawing(run_command("show drawn").stdout)
+  text = printed.map_text(plan).replace("\n", "\r\n\n# A comment - not a link\n")
+  with_program(() => {
+    position = printed.Position { plan }
+    position.expect_drawing(run_on_file("show", text).stdout)
     position.expect_drawing(run_command("show", input: "{text}\nDone\n# v0 - v1\n").stdout)
   })
 }
 
 test "a weak map is told which link to add, and then it's safe" with scenarios {
-  with_maps(() => {
-    expect run_command("suggest towns") == printed("""
+  with_program(() => {
+    expect run_on_file("suggest", two_towns) == answered("""
       With 1 new link, the securer wins even if the cutter moves first. No fewer would
       do.
 
@@ -126,12 +135,12 @@ test "a weak map is told which link to add, and then it's safe" with scenarios {
         (Cedar, Dale)
       """)
     expect run_command("suggest", input: two_towns + "  Birch - Dale\n")
-      == printed("The securer wins whoever moves first, so no new link is needed.")
+      == answered("The securer wins whoever moves first, so no new link is needed.")
   })
 }
 
 test "a full map is told how to make room" with scenarios {
-  with_maps(() => {
+  with_program(() => {
     advice = run_command("suggest", input: "a - b\n".repeat(256) + "c -\n").stdout
     expect advice.contains("With any 1 of them, the securer wins by moving first.")
     expect advice.contains(
@@ -141,7 +150,7 @@ test "a full map is told how to make room" with scenarios {
 }
 
 test "a map can be typed in and then played, and each prompt shows before it waits" with scenarios {
-  with_maps(() => {
+  with_program(() => {
     process = start_command("play --as cutter", has_terminal: true)
     process.type_text("Ash - Birch\ndone\n")
     expect becomes_true(1s, () => process.terminal_output().ends_with("Which link will you cut? "))
@@ -152,16 +161,16 @@ test "a map can be typed in and then played, and each prompt shows before it wai
 }
 
 test "quitting, or the end of the input, leaves the game unfinished" with scenarios {
-  with_maps(() => {
-    result = run_command("play square --first securer", input: each("", "Quit\n1\n"))
+  with_program(() => {
+    result = run_on_file("play", square, "--first securer", input: each("", "Quit\n1\n"))
     expect result.exit_code == 0 and result.stdout.ends_with("The game is left unfinished.\n")
     expect not result.stdout.contains("The computer cuts")
   })
 }
 
 test "the computer can play both sides, and moving first decides a close map" with scenarios {
-  with_maps(() => {
-    expect run_command("watch towns") == printed("""
+  with_program(() => {
+    expect run_on_file("watch", two_towns) == answered("""
       The cutter cuts link 3 (Ash - Cedar).
         It's one of the few links in the bottleneck.
 
@@ -175,12 +184,13 @@ test "the computer can play both sides, and moving first decides a close map" wi
 
       Ash and Birch are cut off. The cutter wins.
       """)
-    expect run_command("watch towns --first securer").stdout.ends_with("The securer wins.\n")
+    expect run_on_file("watch", two_towns, "--first securer").stdout
+      .ends_with("The securer wins.\n")
   })
 }
 
 test "a map and its moves can come down one pipe" with scenarios {
-  with_maps(() => {
+  with_program(() => {
     expect run_command("play --as cutter", input: "Ash - Birch\ndone\n1").stdout
       .ends_with("You win!\n")
   })
@@ -188,8 +198,8 @@ test "a map and its moves can come down one pipe" with scenarios {
 
 test "two files that each start with a byte-order mark can be joined into one map" with scenarios {
   joined = "\u{feff}Ash - Birch\r\n".repeat(2)
-  scenarios.run(main, autostart: false, files: [("joined", joined)], () => {
-    expect run_command("check joined").stdout.starts_with("2 villages, 2 links")
+  with_program(() => {
+    expect run_on_file("check", joined).stdout.starts_with("2 villages, 2 links")
     expect run_command("check", input: joined).stdout.starts_with("2 villages, 2 links")
   })
 }
@@ -226,13 +236,13 @@ fn words_seen(text: Str) -> List<Text> {
 test "maps and named moves that look the same give the same game" (seed: u64) with scenarios {
   var rng = random.new(seed)
   plan = model.random_plan(seed, 6, 256)
-  map = "# A comment - not a link\n \n  {output.map_text(plan)} \n".replace("v", "Old v")
-  moves = plan.pairs.map(pair => "{output.pair_text(pair)}\n").join("").replace("v", "old v")
+  map = "# A comment - not a link\n \n  {printed.map_text(plan)} \n".replace("v", "Old v")
+  moves = plan.pairs.map(pair => "{printed.pair_text(pair)}\n").join("").replace("v", "old v")
   pasted_map = with_invisibles(edit rng, map)
   pasted_moves = with_invisibles(edit rng, moves)
-  scenarios.run(main, autostart: false, files: [("plain", map), ("pasted", pasted_map)], () => {
-    plain = run_command("play plain", input: moves)
-    from_file = run_command("play pasted", input: pasted_moves)
+  with_program(() => {
+    plain = run_on_file("play", map, input: moves)
+    from_file = run_on_file("play", pasted_map, input: pasted_moves)
     from_pipe = run_command("play", input: "{pasted_map}done\n{pasted_moves}")
     for result in [plain, from_file, from_pipe] {
       expect result.stderr == "" and words_seen(result.stdout) == words_seen(plain.stdout)
@@ -246,7 +256,7 @@ test "however a line ends, the map is read whole or else refused" (seed: u64) wi
   var rng = random.new(seed)
   plan = model.random_plan(seed, 6, 256)
   var lines = List<Text>()
-  for line in output.map_text(plan).lines() {
+  for line in printed.map_text(plan).lines() {
     lines.append([["", " ", "# A comment", " #"][rng.below(4)], "{line}"])
   }
 
@@ -257,9 +267,9 @@ test "however a line ends, the map is read whole or else refused" (seed: u64) wi
     text.add(line + if at == odd_at { odd_endings[rng.below(odd_endings.size)] } else { "\n" })
   }
 
-  scenarios.run(main, autostart: false, files: [("odd", text)], () => {
-    whole = run_command("show", input: output.map_text(plan))
-    for result in [run_command("show odd"), run_command("show", input: text)] {
+  with_program(() => {
+    whole = run_command("show", input: printed.map_text(plan))
+    for result in [run_on_file("show", text), run_command("show", input: text)] {
       expect result == whole
         or (result.exit_code == 1 and result.stderr.starts_with("village: line {odd_at + 1}: "))
     }
@@ -273,15 +283,9 @@ fn refused(line_number: Int, reason: Str) -> CommandResult {
   CommandResult { exit_code: 1, stderr: "village: line {line_number}: {reason}\n" }
 }
 
-// Runs a command on a file that holds this map.
-fn run_on_file(command: Str, map: [u8]) -> CommandResult {
-  scenarios.write_file("map.txt", map)
-  run_command("{command} map.txt")
-}
-
 test "a slip in a dash doesn't turn a triangle into two villages" with scenarios {
   slip = each("Birch -Cedar", "Birch- Cedar", "Birch -- Cedar", "Birch − Cedar")
-  with_maps(() => {
+  with_program(() => {
     expect run_on_file("check", "Ash - {slip} - Ash\n") == refused(1, stray_dash)
     expect run_command("suggest", input: "Ash - Birch\nDale - {slip} - Ash\n")
       == refused(2, stray_dash)
@@ -296,7 +300,7 @@ fn pick(edit rng: random.Rng, choices: [Text]) -> Text { choices[rng.below(choic
 
 // The names in a drawing of a map that has no moves yet.
 fn names_drawn(drawing: Str) -> List<Text> {
-  output.paragraphs(drawing)[0].lines()[1..].map(row => {
+  printed.paragraphs(drawing)[0].lines()[1..].map(row => {
     words_seen(row).filter(word => word is not "○" | "·" | "│").join(" ")
   })
 }
@@ -313,7 +317,7 @@ test "a dash may be inside a word of a name, but not at either end" (seed: u64) 
   before = pick(edit rng, ["", "Old ", "\tOld ", "Old\u{a0}"])
   after = pick(edit rng, ["", " End"])
   separator = pick(edit rng, separators)
-  with_maps(() => {
+  with_program(() => {
     for word in fine[..] + stray {
       names[tried_at] = before + word + after
       map = with_invisibles(edit rng, "# {word} -- {dash}\n" + names.join(" {separator} "))
@@ -332,14 +336,14 @@ test "a dash may be inside a word of a name, but not at either end" (seed: u64) 
 const after_done = "only comments can follow done"
 
 test "links below done are refused, and comments aren't" with scenarios {
-  with_maps(() => {
+  with_program(() => {
     expect run_on_file("check", "Ash - Birch - Ash\ndone\n\n# East\nBirch - Cedar\n")
       == refused(5, after_done)
     expect run_command("watch", input: "Ash - Birch - Ash\nDONE\nBirch - Cedar\n")
       == refused(3, after_done)
 
     map = "# -- east -> west --\nSaint-Denis - Ober-und Unterdorf\ndone\n\n# the end\n"
-    expect run_on_file("show", map) == printed("""
+    expect run_on_file("show", map) == answered("""
                           1
       Saint-Denis         ○
       Ober-und Unterdorf  ○
@@ -393,7 +397,7 @@ test "no line of a file or a pipe is dropped in silence" (seed: u64) with scenar
   var rng = random.new(seed)
   lines = List.filled_by(1 + rng.below(8), _ => random_line(edit rng))
   text = text_of(lines) + pick(edit rng, ["", "\n", "\r\n"])
-  with_maps(() => {
+  with_program(() => {
     for command in commands {
       expected = expected_for(command, lines)
       expect run_on_file(command, text) == expected
@@ -406,7 +410,7 @@ test "no line of a file or a pipe is dropped in silence" (seed: u64) with scenar
 
 test "a file's bad line stops a command that's run from a terminal" with scenarios {
   (rest, reason) = each(("Birch Cedar", "2: {no_dash}"), ("done\nBirch - Cedar", "3: {after_done}"))
-  with_maps(() => {
+  with_program(() => {
     scenarios.write_file("map.txt", "Ash - Birch - Ash\n{rest}\n")
     for command in commands {
       process = start_command("{command} map.txt", has_terminal: true)
@@ -418,8 +422,8 @@ test "a file's bad line stops a command that's run from a terminal" with scenari
 
 test "a hyphen, an en dash and an em dash each separate villages" with scenarios {
   dash = each(separators)
-  with_maps(() => {
-    expect run_on_file("show", "Ash {dash} Birch {dash} Cedar\n") == printed("""
+  with_program(() => {
+    expect run_on_file("show", "Ash {dash} Birch {dash} Cedar\n") == answered("""
              1  2
       Ash    ○  ·
       Birch  ○  ○
@@ -433,8 +437,8 @@ test "a hyphen, an en dash and an em dash each separate villages" with scenarios
 }
 
 test "only a whole line of done ends a map" with scenarios {
-  with_maps(() => {
-    expect run_on_file("show", "Ash - Birch - Ash\nDonegal - Ash\n") == printed("""
+  with_program(() => {
+    expect run_on_file("show", "Ash - Birch - Ash\nDonegal - Ash\n") == answered("""
                1  2  3
       Ash      ○  ○  ○
       Birch    ○  ○  │
@@ -470,17 +474,10 @@ const river_routes = """
   Ford - Tor: 1100
   """
 
-// Runs `plan` on files that hold this map and these routes.
-fn run_plan(map: [u8], routes: [u8], options: Str = "") -> CommandResult {
-  scenarios.write_file("map.txt", map)
-  scenarios.write_file("routes.txt", routes)
-  run_command("plan map.txt routes.txt {options}".trim())
-}
-
 test "the cheapest routes that make the river safe are planned" with scenarios {
-  with_maps(() => {
+  with_program(() => {
     expect run_plan(river, river_routes, each("", "--budget 4300", "--budget 999999999999"))
-      == printed("""
+      == answered("""
         Build 2 routes, at a cost of 4300.
 
           Cedar - Elm: 3400
@@ -524,8 +521,8 @@ test "the cheapest routes that make the river safe are planned" with scenarios {
 }
 
 test "a budget that falls short is told what would do" with scenarios {
-  with_maps(() => {
-    expect run_plan(river, river_routes, "--budget 4299") == printed("""
+  with_program(() => {
+    expect run_plan(river, river_routes, "--budget 4299") == answered("""
       Build 1 route, at a cost of 900.
 
         Glen - Tor: 900
@@ -554,9 +551,9 @@ test "a budget that falls short is told what would do" with scenarios {
 }
 
 test "joining a cut-off village matters more than two spares" with scenarios {
-  with_maps(() => {
+  with_program(() => {
     routes = "Ash - Cedar: 100\nAsh - Birch: 200\nTor - Cedar: 500\n"
-    expect run_plan("Ash - Birch - Cedar\nTor -\n", routes, "--budget 599") == printed("""
+    expect run_plan("Ash - Birch - Cedar\nTor -\n", routes, "--budget 599") == answered("""
       Build 1 route, at a cost of 500.
 
         Tor - Cedar: 500
@@ -586,9 +583,9 @@ test "joining a cut-off village matters more than two spares" with scenarios {
 }
 
 test "of two free routes that would do the same, the earlier is planned" with scenarios {
-  with_maps(() => {
+  with_program(() => {
     routes = "Ash - Birch: 70\nBirch - Cedar: 0\nAsh - Cedar: 0\n\ndone\n# Tor is still to survey\n"
-    answer = printed("""
+    answer = answered("""
       Build 1 route, at a cost of 0.
 
         Birch - Cedar: 0
@@ -619,8 +616,8 @@ test "of two free routes that would do the same, the earlier is planned" with sc
 }
 
 test "a safe map is given nothing, even for free" with scenarios {
-  with_maps(() => {
-    expect run_plan("Ash - Birch - Ash\n", "Ash - Birch: 0\n", "--budget 0") == printed("""
+  with_program(() => {
+    expect run_plan("Ash - Birch - Ash\n", "Ash - Birch: 0\n", "--budget 0") == answered("""
       Build nothing.
 
       The map is already safe.
@@ -643,7 +640,7 @@ test "a safe map is given nothing, even for free" with scenarios {
 }
 
 test "no routes at all is a list of routes" with scenarios {
-  with_maps(() => {
+  with_program(() => {
     expect run_plan("Ash -\nTor -\n", each("", "# None yet\n", "done\n")).stdout.starts_with(
       "Build nothing.\n\nEven with every route, the map would be 2 links short.\n\n2 v"
     )
@@ -669,24 +666,24 @@ test "a bad route is refused with its line, and what to mend" with scenarios {
     ("Ash - ash: 5", 1, "a link can't join a village to itself"),
     ("Ash - Tor: 5\n Done\n# Later\nAsh - Tor: 5\n", 4, after_done),
   )
-  with_maps(() => {
+  with_program(() => {
     expect run_plan("Ash - Birch - Tor\n", routes) == refused_route(line_number, reason)
   })
 }
 
 test "a mistake in the map comes before any in the routes" with scenarios {
-  with_maps(() => {
+  with_program(() => {
     expect run_plan("Ash - Birch\ndone\nTor -\n", "Ash\n") == refused(3, after_done)
     expect run_plan("Ash -\n", "Ash\n")
       == CommandResult { exit_code: 1, stderr: "village: a map needs at least two villages\n" }
     expect run_command("plan map.txt missing").exit_code == 1
-    expect run_command("plan square missing")
+    expect run_on_file("plan", square, "missing")
       == CommandResult { exit_code: 2, stderr: "village: \"missing\": no such file or folder\n" }
   })
 }
 
 test "plan needs both files, and a budget of one to twelve digits" with scenarios {
-  with_maps(() => {
+  with_program(() => {
     expect run_plan(river, river_routes, "--budget 000000004300") == run_plan(river, river_routes)
     for budget in [
       "", "-1", "+1", "1,000", "1_000", "1.0", "1e3", "0x10", "1000000000000", "0000000000001",
@@ -702,7 +699,7 @@ test "plan needs both files, and a budget of one to twelve digits" with scenario
 test "a plan may fill the map, but not pass its limit" with scenarios {
   map = "Ash - Birch\n".repeat(255) + "Tor -\n"
   routes = "Ash - Tor: 1\nBirch - Tor: 2\n"
-  with_maps(() => {
+  with_program(() => {
     expect run_plan(map, routes, "--budget 2").stdout
       .contains("A budget of 3 would make the map safe.\n\n3 villages, 256 links")
     expect run_plan(map, routes, each("", "--map"))
@@ -717,8 +714,8 @@ test "the planned map can be printed alone" with scenarios {
     Ash - mast: north: 005
     Birch - Mast: North: 5
     """
-  with_maps(() => {
-    answer = printed("""
+  with_program(() => {
+    answer = answered("""
       Mast: North -
       Ash -
       Birch -
@@ -758,7 +755,7 @@ test "the printed map reads back as the one that was planned" (seed: u64) with s
     .map(quote => "{names[quote.pair.0]} - {names[quote.pair.1]}: {quote.cost}\n")
     .join("")
   budget = pick(edit rng, ["", "--budget {rng.below(20)}"])
-  with_maps(() => {
+  with_program(() => {
     saved = run_plan(map, routes, "--map {budget}").stdout
     answer = run_plan(map, routes, budget).stdout
     checked = run_on_file("check", saved)
@@ -769,7 +766,7 @@ test "the printed map reads back as the one that was planned" (seed: u64) with s
 }
 
 test "a name that begins with a byte-order mark keeps it in the printed map" with scenarios {
-  with_maps(() => {
+  with_program(() => {
     saved = run_plan("# Joined\n\u{feff}Ash - \u{feff}Tor\n", "", "--map").stdout
     expect saved == " \u{feff}Ash -\n \u{feff}Tor -\n\u{feff}Ash - \u{feff}Tor\n"
     expect run_plan(saved, "", "--map").stdout == saved
@@ -786,15 +783,10 @@ const how_to_play = """
     quit  stop playing
   """
 
-fn run_game(command: Str, map: Str, moves: Str = "") -> CommandResult {
-  scenarios.write_file("map.txt", map)
-  run_command(command, input: moves)
-}
-
 test "the spare takes over, and other replies give no reason" with scenarios {
   map = "Ash - Birch - Cedar - Ash - Birch\n"
-  with_maps(() => {
-    expect run_game("play map.txt --as cutter", map, "1\n2\n") == printed("""
+  with_program(() => {
+    expect run_on_file("play", map, "--as cutter", input: "1\n2\n") == answered("""
       You're the cutter. Cut the map in two, before the computer's secured links join
       every village. With the best play, the computer wins.
 
@@ -841,8 +833,8 @@ test "the spare takes over, and other replies give no reason" with scenarios {
 
 test "the lowest spare is secured, and none is needed once the villages are joined" with scenarios {
   map = "Ash - Birch - Ash - Birch - Ash\nBirch - Cedar - Birch\n"
-  with_maps(() => {
-    expect run_game("play map.txt --as cutter", map, "3\n2\n") == printed("""
+  with_program(() => {
+    expect run_on_file("play", map, "--as cutter", input: "3\n2\n") == answered("""
       You're the cutter. Cut the map in two, before the computer's secured links join
       every village. With the best play, the computer wins.
 
@@ -889,8 +881,8 @@ test "the lowest spare is secured, and none is needed once the villages are join
 
 test "the spare's reason is given every time" with scenarios {
   map = "Ash - Birch - Cedar - Dale - Ash\nDale - Cedar\nBirch - Ash\nCedar - Birch\n"
-  with_maps(() => {
-    expect run_game("play map.txt --as cutter", map, "cedar - dale\n6\n7\n") == printed("""
+  with_program(() => {
+    expect run_on_file("play", map, "--as cutter", input: "cedar - dale\n6\n7\n") == answered("""
       You're the cutter. Cut the map in two, before the computer's secured links join
       every village. With the best play, the computer wins.
 
@@ -955,8 +947,8 @@ test "the spare's reason is given every time" with scenarios {
 
 test "the spare is secured in a lost game too" with scenarios {
   map = "Birch - Cedar - Dale\nAsh - Birch - Ash\n"
-  with_maps(() => {
-    expect run_game("play map.txt --as cutter", map, "3\n2\n") == printed("""
+  with_program(() => {
+    expect run_on_file("play", map, "--as cutter", input: "3\n2\n") == answered("""
       You're the cutter. Cut the map in two, before the computer's secured links join
       every village. With the best play, you can win.
 
@@ -1002,8 +994,8 @@ test "the spare is secured in a lost game too" with scenarios {
 
 test "watch gives the spare as a reason" with scenarios {
   map = "Ash - Birch - Cedar - Ash - Birch\n"
-  with_maps(() => {
-    expect run_game("watch map.txt", map) == printed("""
+  with_program(() => {
+    expect run_on_file("watch", map) == answered("""
       The cutter cuts link 2 (Birch - Cedar).
         A perfect securer wins from here, but this tests a weak spot.
       The securer secures link 3 (Cedar - Ash).
@@ -1026,8 +1018,8 @@ test "watch gives the spare as a reason" with scenarios {
 
 test "watch doesn't repeat that reason" with scenarios {
   map = "Ash - Birch - Cedar - Dale - Cedar - Birch - Ash\n"
-  with_maps(() => {
-    expect run_game("watch map.txt", map) == printed("""
+  with_program(() => {
+    expect run_on_file("watch", map) == answered("""
       The cutter cuts link 1 (Ash - Birch).
         A perfect securer wins from here, but this tests a weak spot.
       The securer secures link 6 (Birch - Ash).
@@ -1052,8 +1044,8 @@ test "watch doesn't repeat that reason" with scenarios {
 
 test "the hint is the spare, even after a refused move" with scenarios {
   map = "Ash - Birch - Cedar - Ash - Birch - Cedar - Ash\n"
-  with_maps(() => {
-    expect run_game("play map.txt", map, "hint\n1\nhint\nquit\n") == printed("""
+  with_program(() => {
+    expect run_on_file("play", map, input: "hint\n1\nhint\nquit\n") == answered("""
       You're the securer. Secure links until they join every village, before the
       computer cuts any off. With the best play, you can win.
 
@@ -1087,7 +1079,7 @@ const run_together =
   "a name can't contain a comma, semicolon or tab, so give each link its own line"
 
 test "two links on a line aren't taken for one chain" with scenarios {
-  with_maps(() => {
+  with_program(() => {
     expect run_on_file("check", "Ash - Birch, Cedar - Ash\n") == refused(1, run_together)
     expect run_command("suggest", input: "Ash\t-\tBirch\t\nAsh - Birch\tCedar - Ash\n")
       == refused(2, run_together)
@@ -1124,7 +1116,7 @@ test "a name can't hold a comma, a semicolon or a tab, though tabs can surround 
   var rng = random.new(seed)
   (space, tab, mark) = (pick(edit rng, spaces), pick(edit rng, tabs), pick(edit rng, [",", ";"]))
   (before, after) = (pick(edit rng, ["", "Old "]), pick(edit rng, ["", " End"]))
-  with_maps(() => {
+  with_program(() => {
     for gap in ["", space, ".", "/", " → ", " & "] {
       expect_name(edit rng, "{before}Elm{gap}Mill{after}", none)
     }
@@ -1142,12 +1134,12 @@ test "a name can't hold a comma, a semicolon or a tab, though tabs can surround 
 const like_a_cost = "a name can't end in a colon and a number, which looks like a route's cost"
 
 test "a route that's pasted into a map isn't taken for a new village" with scenarios {
-  with_maps(() => {
+  with_program(() => {
     expect run_on_file("check", "{river}\n  Cedar - Elm: 3400\n  Glen - Tor: 900\n")
       == refused(9, like_a_cost)
 
     map = "# Masts,\tgates; cost: 900\n\tMast: North\t-\tMast 2 - Gate:2b\t\n"
-    expect run_on_file("show", map) == printed("""
+    expect run_on_file("show", map) == answered("""
                    1  2
       Mast: North  ○  ·
       Mast 2       ○  ○
@@ -1165,7 +1157,7 @@ test "a name can have a colon or a number, but can't end like a cost" (seed: u64
 
   // A number can be too long for a cost, or for an Int, and still look like one.
   digits = List.filled_by(1 + rng.below(25), _ => "{rng.below(10)}").join("")
-  with_maps(() => {
+  with_program(() => {
     expect_name(edit rng, "{stem}:{gap}{digits}", like_a_cost)
     for ending in ["", "{digits}b", "b{digits}", "+{digits}", "{digits} 5", "{digits}.5", "٥"] {
       expect_name(edit rng, "{stem}:{gap}{ending}", none)
@@ -1180,10 +1172,10 @@ fn already_linked(link: Str) -> Text {
 }
 
 test "planning in stages warns of the route that's already built" with scenarios {
-  with_maps(() => {
+  with_program(() => {
     routes = "tor - ASH: 900\nBirch - Tor: 5000\n"
     first = run_plan("Ash - Birch - Ash\nTor -\n", "Ash - Tor: 900\n", "--budget 1000 --map")
-    expect first == printed("Ash -\nBirch -\nTor -\nAsh - Birch\nBirch - Ash\nAsh - Tor")
+    expect first == answered("Ash -\nBirch -\nTor -\nAsh - Birch\nBirch - Ash\nAsh - Tor")
     expect run_plan(first.stdout, routes, "--map")
       == CommandResult { stdout: "{first.stdout}Tor - Ash\n", stderr: already_linked("Tor - Ash") }
   })
@@ -1192,14 +1184,14 @@ test "planning in stages warns of the route that's already built" with scenarios
 test "a plan warns of just the routes that double a link of the map" (seed: u64) with scenarios {
   var rng = random.new(seed), plan = model.random_plan(seed, 8, 256)
   plan.pairs.truncate(rng.below(plan.pairs.size + 1))
-  map = output.map_text(plan)
+  map = printed.map_text(plan)
   routes = model.random_quotes(edit rng, plan.villages, rng.below(30))
-    .map(quote => "{output.pair_text(quote.pair).upper_ascii()}: {quote.cost}\n")
+    .map(quote => "{printed.pair_text(quote.pair).upper_ascii()}: {quote.cost}\n")
     .join("")
   budget = pick(edit rng, ["", "--budget {rng.below(20)}"])
-  linked = plan.pairs.map(pair => output.pair_text(pair))
-    + plan.pairs.map(((from, to)) => output.pair_text((to, from)))
-  with_maps(() => {
+  linked = plan.pairs.map(pair => printed.pair_text(pair))
+    + plan.pairs.map(((from, to)) => printed.pair_text((to, from)))
+  with_program(() => {
     answer = run_plan(map, routes, budget)
     var warnings = ""
     for line in answer.stdout.cut_text(" villages, ").0.lines() {
@@ -1215,14 +1207,14 @@ test "a plan warns of just the routes that double a link of the map" (seed: u64)
 
 test "a warning has the whole of a name, however long or odd it is" with scenarios {
   name = each("Ash".repeat(1000), "\u{feff}A\u{200c}sh", "\"Ash\" \\ \{x}")
-  with_maps(() => {
+  with_program(() => {
     expect run_plan("Tor - {name}\n", "Tor - {name}: 1\n").stderr == already_linked("Tor - {name}")
   })
 }
 
 test "a refused plan gets no warning" with scenarios {
   map = "Ash - Birch\n".repeat(254) + "Birch - Tor\nElm -\n"
-  with_maps(() => {
+  with_program(() => {
     expect run_plan(map, "Birch - Tor: 1\nElm - Ash: 2\n", each("", "--map"))
       == CommandResult { exit_code: 1, stderr: "village: a map can have at most 256 links\n" }
   })
@@ -1266,7 +1258,7 @@ test "a line of any kind is left out if it's long, but only at a terminal" (seed
     }
   }
 
-  with_maps(() => {
+  with_program(() => {
     process = start_command("show", has_terminal: true)
     process.type_text(typed + Line.done("done").padded(4000) + "\n")
     expect process.wait_for_exit(10m) == 0
@@ -1282,8 +1274,8 @@ test "a line of any kind is left out if it's long, but only at a terminal" (seed
 }
 
 test "the ending names every village outside the largest piece" with scenarios {
-  with_maps(() => {
-    expect run_on_file("watch", "Ash - Birch - Cedar - Ash\nElm -\nFord - Glen\n") == printed("""
+  with_program(() => {
+    expect run_on_file("watch", "Ash - Birch - Cedar - Ash\nElm -\nFord - Glen\n") == answered("""
 
              1  2  3  4
       Ash    ○  ·  ○  ·
@@ -1303,19 +1295,20 @@ test "the ending names every village outside the largest piece" with scenarios {
 }
 
 test "of two largest pieces, the one whose first village is later isn't cut off" with scenarios {
-  with_maps(() => {
-    expect run_on_file("watch", "Ash -\nBirch -\nTor -\nBirch - Cedar\nDale - Ash\n") == printed("""
+  with_program(() => {
+    expect run_on_file("watch", "Ash -\nBirch -\nTor -\nBirch - Cedar\nDale - Ash\n")
+      == answered("""
 
-             1  2
-      Ash    ·  ○
-      Birch  ○  │
-      Tor    │  │
-      Cedar  ○  │
-      Dale   ·  ○
+               1  2
+        Ash    ·  ○
+        Birch  ○  │
+        Tor    │  │
+        Cedar  ○  │
+        Dale   ·  ○
 
-      ○ open   ● secured   × cut
+        ○ open   ● secured   × cut
 
-      Ash, Tor and Dale are cut off. The cutter wins.
-      """)
+        Ash, Tor and Dale are cut off. The cutter wins.
+        """)
   })
 }
