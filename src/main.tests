@@ -2,26 +2,14 @@
 import random
 import unicode
 import server/scenarios { CommandResult, becomes_true, run_command, start_command }
+import ./end_to_end/helpers {
+  after_done, answered, names_drawn, no_dash, pick, refused, refused_route, run_on_file, run_plan,
+  square, two_towns, with_invisibles, words_seen,
+}
 import ./model
 import ./printed
 
-const square = "Ash - Birch - Cedar - Dale - Ash - Cedar\nBirch - Dale\n"
-const two_towns = "Ash - Birch - Ash - Cedar - Dale - Cedar\n"
-
-fn with_program(scene: fn()) { scenarios.run(main, autostart: false, scene) }
-
-// Runs a command on a file that holds this map. The rest of the command line follows its name.
-fn run_on_file(command: Str, map: [u8], rest: Str = "", input: Str = "") -> CommandResult {
-  scenarios.write_file("map.txt", map)
-  run_command("{command} map.txt {rest}".trim(), input)
-}
-
-fn run_plan(map: [u8], routes: [u8], options: Str = "") -> CommandResult {
-  scenarios.write_file("routes.txt", routes)
-  run_on_file("plan", map, "routes.txt {options}")
-}
-
-fn answered(text: Str) -> CommandResult { CommandResult { stdout: "{text}\n" } }
+pub fn with_program(scene: fn()) { scenarios.run(main, autostart: false, scene) }
 
 test "a safe map is shown its two trees" with scenarios {
   with_program(() => {
@@ -204,35 +192,6 @@ test "two files that each start with a byte-order mark can be joined into one ma
   })
 }
 
-// Scatters characters that don't show through the text. Marks that change the direction of text
-// aren't among them, since those do change how a line looks.
-fn with_invisibles(edit rng: random.Rng, text: Str) -> Text {
-  bounds = unicode.property_ranges("Default_Ignorable_Code_Point") else never
-  ranges = bounds.chunks(2).list()
-  var scattered = ""
-  for c in text.chars {
-    while rng.below(4) == 0 {
-      range = ranges[rng.below(ranges.size)]
-      invisible = Char.of(u32(rng.between(range[0], range[1]))) else never
-      if not invisible.is_unsafe_to_print() { scattered.push_char(invisible) }
-    }
-
-    scattered.push_char(c)
-  }
-
-  scattered
-}
-
-// The words that someone would see, wherever the lines were wrapped.
-fn words_seen(text: Str) -> List<Text> {
-  var seen = ""
-  for c in text.chars {
-    if not unicode.is_default_ignorable(c) { seen.push_char(c) }
-  }
-
-  seen.words().map(word => "{word}")
-}
-
 test "maps and named moves that look the same give the same game" (seed: u64) with scenarios {
   var rng = random.new(seed)
   plan = model.random_plan(seed, 6, 256)
@@ -279,10 +238,6 @@ test "however a line ends, the map is read whole or else refused" (seed: u64) wi
 const stray_dash = "a link needs one dash with a space on each side, and no other word can begin "
   + "or end with a dash"
 
-fn refused(line_number: Int, reason: Str) -> CommandResult {
-  CommandResult { exit_code: 1, stderr: "village: line {line_number}: {reason}\n" }
-}
-
 test "a slip in a dash doesn't turn a triangle into two villages" with scenarios {
   slip = each("Birch -Cedar", "Birch- Cedar", "Birch -- Cedar", "Birch − Cedar")
   with_program(() => {
@@ -292,18 +247,9 @@ test "a slip in a dash doesn't turn a triangle into two villages" with scenarios
   })
 }
 
-const no_dash = "write a link as Ash - Birch, with a space on each side of the dash"
 const separators: List<Text> = ["-", "–", "—"]
+
 const dashes: List<Text> = ["-", "–", "—", "−"]
-
-fn pick(edit rng: random.Rng, choices: [Text]) -> Text { choices[rng.below(choices.size)] }
-
-// The names in a drawing of a map that has no moves yet.
-fn names_drawn(drawing: Str) -> List<Text> {
-  printed.paragraphs(drawing)[0].lines()[1..].map(row => {
-    words_seen(row).filter(word => word is not "○" | "·" | "│").join(" ")
-  })
-}
 
 test "a dash may be inside a word of a name, but not at either end" (seed: u64) with scenarios {
   var rng = random.new(seed)
@@ -332,8 +278,6 @@ test "a dash may be inside a word of a name, but not at either end" (seed: u64) 
     }
   })
 }
-
-const after_done = "only comments can follow done"
 
 test "links below done are refused, and comments aren't" with scenarios {
   with_program(() => {
@@ -648,10 +592,6 @@ test "no routes at all is a list of routes" with scenarios {
 }
 
 const bad_cost = "end a route with a colon and a cost of one to nine digits, as in Glen - Tor: 900"
-
-fn refused_route(line_number: Int, reason: Str) -> CommandResult {
-  CommandResult { exit_code: 1, stderr: "village: routes line {line_number}: {reason}\n" }
-}
 
 test "a bad route is refused with its line, and what to mend" with scenarios {
   (routes, line_number, reason) = each(
@@ -1089,6 +1029,7 @@ test "two links on a line aren't taken for one chain" with scenarios {
 }
 
 const spaces: List<Text> = [" ", "  ", "\u{a0}", "\u{2003} "]
+
 const tabs: List<Text> = ["\t", " \t", "\t ", "\t\t", "\u{a0}\t\u{a0}"]
 
 // Puts the name at either end of a link, among any spaces, tabs and invisible characters. A map and
