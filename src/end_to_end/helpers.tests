@@ -7,6 +7,17 @@ import /src/printed
 pub const square = "Ash - Birch - Cedar - Dale - Ash - Cedar\nBirch - Dale\n"
 pub const two_towns = "Ash - Birch - Ash - Cedar - Dale - Cedar\n"
 
+pub const river = """
+  Ash - Birch - Cedar - Dale - Ash - Cedar
+  Birch - Dale
+  Ash - Birch
+  Elm - Ford - Glen - Holt - Elm - Glen
+  Ford - Holt
+  Ford - Glen
+  Dale - Elm
+  Holt - Tor
+  """
+
 // Runs a command on a file that holds this map. The rest of the command line follows its name.
 pub fn run_on_file(command: Str, map: [u8], rest: Str = "", input: Str = "") -> CommandResult {
   scenarios.write_file("map.txt", map)
