@@ -42,9 +42,8 @@ pub fn refused_route(line_number: Int, reason: Str) -> CommandResult {
 pub const after_done = "only comments can follow done"
 pub const no_dash = "write a link as Ash - Birch, with a space on each side of the dash"
 
-pub const stray_dash =
-  "a link needs one dash with a space on each side, and no other word can begin "
-    + "or end with a dash"
+pub const stray_dash = "a link needs one dash with a space on each side, and no other word can "
+  + "begin or end with a dash"
 
 pub fn pick(edit rng: random.Rng, choices: [Text]) -> Text { choices[rng.below(choices.size)] }
 

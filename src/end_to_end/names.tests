@@ -17,11 +17,8 @@ const run_together =
 const like_a_cost = "a name can't end in a colon and a number, which looks like a route's cost"
 
 const separators: List<Text> = ["-", "–", "—"]
-
 const dashes: List<Text> = ["-", "–", "—", "−"]
-
 const spaces: List<Text> = [" ", "  ", "\u{a0}", "\u{2003} "]
-
 const tabs: List<Text> = ["\t", " \t", "\t ", "\t\t", "\u{a0}\t\u{a0}"]
 
 test "a hyphen, an en dash and an em dash each separate villages" with scenarios {
