@@ -87,6 +87,27 @@ test "a weak map is told which link to add, and then it's safe" with scenarios {
   })
 }
 
+test "a map that's two links short is told what one of them would do" with scenarios {
+  with_program(() => {
+    expect run_on_file("suggest", "Ash - Birch - Cedar - Dale - Ash\n") == answered("""
+      With 2 new links, the securer wins even if the cutter moves first. No fewer
+      would do.
+
+        Ash - Cedar
+        Birch - Dale
+
+      With any 1 of them, the securer wins by moving first. You can also start with
+      any other link between two of these groups, and then ask again.
+
+      Groups
+        (Ash)
+        (Birch)
+        (Cedar)
+        (Dale)
+      """)
+  })
+}
+
 test "a full map is told how to make room" with scenarios {
   with_program(() => {
     advice = run_command("suggest", input: "a - b\n".repeat(256) + "c -\n").stdout

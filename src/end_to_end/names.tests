@@ -15,7 +15,6 @@ const run_together =
   "a name can't contain a comma, semicolon or tab, so give each link its own line"
 
 const like_a_cost = "a name can't end in a colon and a number, which looks like a route's cost"
-
 const separators: List<Text> = ["-", "–", "—"]
 const dashes: List<Text> = ["-", "–", "—", "−"]
 const spaces: List<Text> = [" ", "  ", "\u{a0}", "\u{2003} "]
@@ -104,6 +103,14 @@ test "two links on a line aren't taken for one chain" with scenarios {
   })
 }
 
+test "a tab inside a name is found beside an invisible character, and before a cost is"
+    with scenarios {
+  with_program(() => {
+    map = "\tAsh\t-\tBirch\t\nElm: 5 - Upper\t\u{200b} Mill\n"
+    expect run_on_file("show", map) == refused(2, run_together)
+  })
+}
+
 test "a name can't hold a comma, a semicolon or a tab, though tabs can surround it" (seed: u64)
     with scenarios {
   var rng = random.new(seed)
@@ -155,6 +162,25 @@ test "a name can have a colon or a number, but can't end like a cost" (seed: u64
     }
 
     expect_name(edit rng, "{pick(edit rng, ["", "Elm", "Elm."])}{gap}{digits}", none)
+  })
+}
+
+test "ß matches ss, and two spaces match one, but a space can't be left out" with scenarios {
+  with_program(() => {
+    map = "Maßen - Upper Mill\nupper   MILL - Massen\nUpperMill -\n"
+    expect run_command("check", input: map) == answered("""
+      3 villages, 2 links
+
+      If the cutter moves first, the cutter wins.
+      If the securer moves first, the cutter wins.
+
+      Two trees would need 2 links between these 2 groups. They have 0, which is 2 too
+      few. One move can make up for only one, so the cutter wins.
+
+      Groups
+        (Maßen, Upper Mill)
+        (UpperMill)
+      """)
   })
 }
 

@@ -209,6 +209,7 @@ test "a bad route is refused with its line, and what to mend" with scenarios {
     ),
     ("Ash - ash: 5", 1, "a link can't join a village to itself"),
     ("Ash - Tor: 5\n Done\n# Later\nAsh - Tor: 5\n", 4, after_done),
+    ("Ash - Tor: 5\n Done\n# Later\nBirch - Tor: 5\n", 4, after_done),
   )
   with_program(() => {
     expect run_plan("Ash - Birch - Tor\n", routes) == refused_route(line_number, reason)

@@ -53,6 +53,69 @@ test "the computer can play both sides, and moving first decides a close map" wi
   })
 }
 
+test "a player who asks why, mistypes and then slips is answered each time" with scenarios {
+  with_program(() => {
+    map = "Ash - Birch - Ash - Cedar\n"
+    moves = "why\nBirch - Cedar\nAsh - Tor\n4\nbirch - ASH\n"
+    expect run_on_file("play", map, "--first securer", input: moves) == answered("""
+      You're the securer. Secure links until they join every village, before the
+      computer cuts any off. With the best play, you can win.
+
+      {how_to_play}
+
+             1  2  3
+      Ash    ○  ○  ○
+      Birch  ○  ○  │
+      Cedar  ·  ·  ○
+
+      ○ open   ● secured   × cut
+
+      Which link will you secure?{" "}
+      With the best play, you can win.
+
+      Two trees would need 2 links between these 2 groups. They have 1, which is 1 too
+      few. Securing the right link would make up for it, so whoever moves next wins.
+
+      Groups
+        (Ash, Birch)
+        (Cedar)
+
+      Links between the groups
+          3  Ash - Cedar
+
+      Tree A is whole: 1, 3
+      Tree B is in two halves: 2
+
+      Which link will you secure?{" "}
+      No link joins those two villages.
+
+      Which link will you secure?{" "}
+      There's no village called "Tor".
+
+      Which link will you secure?{" "}
+      No link has that number.
+
+      Which link will you secure?{" "}
+      You secure link 1 (Ash - Birch).
+
+      The computer cuts link 3 (Ash - Cedar).
+
+             1  2  3
+      Ash    ●  ○  ×
+      Birch  ●  ○  ·
+      Cedar  ·  ·  ×
+
+      ○ open   ● secured   × cut
+
+      Cedar is cut off. The computer wins.
+
+      You were winning until you secured link 1 (Ash - Birch). A winning move was link
+      3 (Ash - Cedar). One tree is in two halves, and this link of the other tree
+      joins them.
+      """)
+  })
+}
+
 test "the ending names every village outside the largest piece" with scenarios {
   with_program(() => {
     expect run_on_file("watch", "Ash - Birch - Cedar - Ash\nElm -\nFord - Glen\n") == answered("""
@@ -298,6 +361,40 @@ test "the spare is secured in a lost game too" with scenarios {
       ○ open   ● secured   × cut
 
       Dale is cut off. You win!
+      """)
+  })
+}
+
+test "a spare that would lose a won game is passed over, with no reason given" with scenarios {
+  with_program(() => {
+    map = "Ash - Birch - Ash - Birch - Cedar\n"
+    expect run_on_file("play", map, "--as cutter", input: "1\n") == answered("""
+      You're the cutter. Cut the map in two, before the computer's secured links join
+      every village. With the best play, you can win.
+
+      {how_to_play}
+
+             1  2  3  4
+      Ash    ○  ○  ○  ·
+      Birch  ○  ○  ○  ○
+      Cedar  ·  ·  ·  ○
+
+      ○ open   ● secured   × cut
+
+      Which link will you cut?{" "}
+      You cut link 1 (Ash - Birch).
+
+      The computer secures link 4 (Birch - Cedar).
+
+             1  2  3  4
+      Ash    ×  ○  ○  ·
+      Birch  ×  ○  ○  ●
+      Cedar  ·  ·  ·  ●
+
+      ○ open   ● secured   × cut
+
+      Which link will you cut?{" "}
+      The game is left unfinished.
       """)
   })
 }

@@ -91,6 +91,13 @@ test "links below done are refused, and comments aren't" with scenarios {
   })
 }
 
+test "below done, a comment with a break inside it is refused as a link would be" with scenarios {
+  with_program(() => {
+    expect run_on_file("check", "Ash - Birch\ndone\n# East\rBirch - Cedar\n")
+      == refused(3, after_done)
+  })
+}
+
 test "a map and its moves can come down one pipe" with scenarios {
   with_program(() => {
     expect run_command("play --as cutter", input: "Ash - Birch\ndone\n1").stdout
@@ -170,6 +177,18 @@ test "no line of a file or a pipe is dropped in silence" (seed: u64) with scenar
       // With no FILE, `play` takes what's below done as moves.
       if command != "play" { expect run_command(command, input: text) == expected }
     }
+  })
+}
+
+test "a long line from a pipe is read whole" with scenarios {
+  with_program(() => {
+    expect run_command("show", input: "Ash -" + " ".repeat(4100) + "Birch\n") == answered("""
+             1
+      Ash    ○
+      Birch  ○
+
+      ○ open   ● secured   × cut
+      """)
   })
 }
 
