@@ -1,4 +1,4 @@
-// The command line, and all of the program's input and output.
+// The command line, and what each command reads and prints.
 must only panic explicitly
 
 import cli
@@ -6,11 +6,12 @@ import io
 import system
 import ./board
 import ./game { Game, Side }
+import ./input { BadLine }
 import ./planner
 import ./report
 import ./session { Session }
-import ./survey { BadRoute, Survey }
-import ./village_map { Draft, Mistake, VillageMap }
+import ./survey { Survey }
+import ./village_map { Mistake, VillageMap }
 
 // Keep the Village Connected: one side cuts links, and the other secures them.
 //
@@ -58,114 +59,6 @@ Planning is cli.Cli { budget as "--budget N", prints_map as "--map" }
 Opening is cli.Cli { first as "--first" }
 Sides is cli.Cli { player as "--as", first as "--first" }
 
-type BadLine { number: Int, reason: Text }
-type BadRoutes { line: BadLine }
-
-// A terminal drops what's past 4,095 bytes of a line, and doesn't say so.
-const max_typed_bytes = 4000
-
-const too_long_message = "a typed line can have at most {max_typed_bytes.with_commas()} bytes, "
-  + "so split it or use a file"
-
-const typing_help = """
-  Type your map, with a line for each link, such as: Ash - Birch
-  For a village with no link yet, type: Cedar -
-  Then type: done
-  """
-
-// A map or a list of routes ends with its input, or at a line that says "done". Unless it's to stop
-// there, the rest is read too, so that no link is lost below it.
-fn each_line_until_done(
-  stops_at_done: Bool,
-  next_line: fn() -> List<u8>? fails io.Error,
-  handle: fn(Int, [u8]) fails BadLine,
-) {
-  var number = 0, is_done = false
-  while next_line() is some(line) {
-    number += 1
-    if is_done {
-      if not village_map.is_blank_or_comment(line) {
-        fail BadLine { number, reason: Mistake.after_done.message }
-      }
-    } else if line.trim().equals_no_case_ascii("done") {
-      if stops_at_done { break }
-      is_done = true
-    } else {
-      handle(number, line)
-    }
-  }
-}
-
-// A person at a terminal can retype a bad line. From anywhere else it's fatal, since carrying on
-// would judge a different map.
-fn read_map(
-  is_typed: Bool,
-  moves_follow: Bool,
-  next_line: fn() -> List<u8>? fails io.Error,
-) -> VillageMap {
-  if is_typed { io.print_error(typing_help) }
-
-  var draft = Draft.new()
-  each_line_until_done(is_typed or moves_follow, next_line, (number, line) => {
-    draft.add_line(line) catch mistake {
-      if not is_typed { fail BadLine { number, reason: mistake.message } }
-      say_left_out(mistake.message)
-    }
-  })
-
-  draft.finish()
-}
-
-fn say_left_out(reason: Str) { io.print_error("That line was left out: {reason}.") }
-
-// This isn't an io.Reader, which stays at its end once it gets there. Someone who ends their map
-// with Ctrl-D still has moves to type.
-fn read_stdin_line() -> List<u8>? { io.read_stdin_line(system.no_limit) }
-
-// A line that may have lost its end is left out, even if the rest looks like a comment or "done".
-fn read_typed_line() -> List<u8>? {
-  loop {
-    line = try read_stdin_line()
-    if line.size <= max_typed_bytes { return line }
-    say_left_out(too_long_message)
-  }
-}
-
-// Moves come from standard input, so they can only follow a map that's read from there.
-fn load_map(file: cli.File?, moves_follow: Bool = false) -> VillageMap {
-  named = file else {
-    is_typed = Terminal.is_terminal(:input)
-    return read_map(is_typed, moves_follow, () => {
-      if is_typed { read_typed_line() } else { read_stdin_line() }
-    })
-  }
-
-  var input = io.reader(named.path())
-  read_map(is_typed: false, moves_follow: false, next_line: () => input.read_line())
-}
-
-fn load_survey(take map: VillageMap, file: cli.File) -> Survey {
-  var input = io.reader(file.path()), survey = Survey.new(map)
-  each_line_until_done(
-    stops_at_done: false,
-    next_line: () => input.read_line(),
-    handle: (number, line) => add_route(edit survey, number, line),
-  ) catch BadLine(line) {
-    fail BadRoutes { line }
-  }
-
-  survey
-}
-
-fn add_route(edit survey: Survey, number: Int, line: [u8]) {
-  survey.add_line(line) catch e {
-    match e {
-      Mistake(mistake) => fail BadLine { number, reason: mistake.message }
-      BadRoute(bad) => fail BadLine { number, reason: bad.message() }
-    }
-  }
-}
-
 fn plan(survey: Survey, planning: Planning) -> Text {
   proposal = planner.propose(survey.map.network, survey.routes, planning.budget?.amount)
   planned = survey.map.with_links(proposal.routes.map(route => route.ends))
@@ -184,21 +77,21 @@ fn play(take map: VillageMap, sides: Sides) {
   io.write_stdout(opening)
   while game.prompt() is some(prompt) {
     io.write_stdout(prompt)
-    line = read_stdin_line()?.utf8_lossy() else "quit"
+    line = input.read_stdin_line()?.utf8_lossy() else "quit"
     io.write_stdout("\n" + game.answer(line))
   }
 }
 
 fn run(command: Command) {
   match command {
-    :play(file, sides) => play(load_map(file, moves_follow: true), sides)
-    :watch(file, opening) => io.write_stdout(session.watch(load_map(file), opening.first))
-    :check(file) => io.write_stdout(report.check(load_map(file)))
-    :suggest(file) => io.write_stdout(report.suggest(load_map(file)))
+    :play(file, sides) => play(input.read_map(file, piped: :pipe_with_moves), sides)
+    :watch(file, opening) => io.write_stdout(session.watch(input.read_map(file), opening.first))
+    :check(file) => io.write_stdout(report.check(input.read_map(file)))
+    :suggest(file) => io.write_stdout(report.suggest(input.read_map(file)))
     :plan(file, routes, planning) =>
-      io.write_stdout(plan(load_survey(load_map(file), routes), planning))
+      io.write_stdout(plan(input.read_survey(input.read_map(file), routes), planning))
     :show(file) => {
-      map = load_map(file)
+      map = input.read_map(file)
       io.write_stdout(board.draw(map, Game.new(map.network, :cutter)))
     }
   }
@@ -208,8 +101,7 @@ fn main() -> u8 {
   command = cli.read<Command>("village") catch e { return cli.report(e) }
   run(command) catch e {
     return match e {
-      BadLine(bad) => complain(1, "line {bad.number}: {bad.reason}")
-      BadRoutes(bad) => complain(1, "routes line {bad.line.number}: {bad.line.reason}")
+      BadLine(bad) => complain(1, "{bad.place}: {bad.reason}")
       Mistake(mistake) => complain(1, mistake.message)
       io.Error(error) => complain(2, "{error}")
     }

@@ -29,12 +29,15 @@ pub spec fn are_routes_on(network: Network, routes: [Route]) -> Bool {
 
 pub type BadRoute = bad_cost | chain | unknown_village(Text) | too_many_routes
 
-pub fn BadRoute.message(self) -> Text {
-  match self {
-    :bad_cost => "end a route with a colon and a cost of one to nine digits, as in Glen - Tor: 900"
-    :chain => "a route joins just two villages, so give each link a line of its own"
-    :unknown_village(name) => "{name} isn't on the map"
-    :too_many_routes => "there can be at most {max_routes.with_commas()} routes"
+BadRoute is Shown {
+  fn text(self) -> Text {
+    match self {
+      :bad_cost =>
+        "end a route with a colon and a cost of one to nine digits, as in Glen - Tor: 900"
+      :chain => "a route joins just two villages, so give each link a line of its own"
+      :unknown_village(name) => "{name} isn't on the map"
+      :too_many_routes => "there can be at most {max_routes.with_commas()} routes"
+    }
   }
 }
 

@@ -25,8 +25,11 @@ pub table Mistake   | message: Text {
   link_to_itself    | "a link can't join a village to itself"
   too_many_villages | "a map can have at most {max_villages} villages"
   too_many_links    | "a map can have at most {max_links} links"
-  after_done        | "only comments can follow done"
   too_few_villages  | "a map needs at least two villages"
+}
+
+Mistake is Shown {
+  fn text(self) -> Text { @message }
 }
 
 // The names' keys are kept, since a plan can look up 10,000 names, and a key is slow to work out.
