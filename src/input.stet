@@ -3,6 +3,7 @@ import cli
 import io
 import system
 import ./survey { Survey }
+import ./syntax
 import ./village_map { Draft, VillageMap }
 
 // A terminal drops what's past 4,095 bytes of a line, and doesn't say so.
@@ -86,7 +87,7 @@ fn Input.each_line<E: Shown>(edit self, label: Str, add_line: fn([u8]) fails E) 
     {
       if line.size > @source.max_bytes { fail Unread.too_long }
       if is_done {
-        if not village_map.is_blank_or_comment(line) { fail Unread.after_done }
+        if not syntax.is_blank_or_comment(line) { fail Unread.after_done }
       } else if line.trim().equals_no_case_ascii("done") {
         is_done = true
       } else {

@@ -7,11 +7,12 @@ import system
 import ./board
 import ./game { Game, Side }
 import ./input { BadLine }
+import ./mistakes { Mistake }
 import ./planner
 import ./report
 import ./session { Session }
 import ./survey { Survey }
-import ./village_map { Mistake, VillageMap }
+import ./village_map { VillageMap }
 
 // Keep the Village Connected: one side cuts links, and the other secures them.
 //

@@ -7,6 +7,7 @@ import ./game { Game, IllegalMove, Side }
 import ./masks { Link }
 import ./opponent
 import ./report { link_name, paragraph }
+import ./syntax
 import ./verdict { Verdict }
 import ./village_map { VillageMap }
 
@@ -143,7 +144,7 @@ fn Session.hint(self) -> Text {
 fn Session.find_link(self, typed: Str) -> Link {
   claim if succeeds and typed.to_int() is some(number) { report.number_of(result) == number }
   claim if succeeds and typed.to_int() is none {
-    village_map.split_names(typed) is [first, second]
+    syntax.split_names(typed) is [first, second]
       and @map.find(first) is some(from)
       and @map.find(second) is some(to)
       and @map.network.ends.get(result) is some(ends)
@@ -154,7 +155,7 @@ fn Session.find_link(self, typed: Str) -> Link {
     return report.link_numbered(number) else fail IllegalMove.no_such_link
   }
 
-  [first, second] = village_map.split_names(typed) else fail Misunderstood.not_a_move
+  [first, second] = syntax.split_names(typed) else fail Misunderstood.not_a_move
   if first.is_empty() or second.is_empty() { fail Misunderstood.not_a_move }
   from = @map.find(first) else fail Misunderstood.unknown_village(first)
   to = @map.find(second) else fail Misunderstood.unknown_village(second)

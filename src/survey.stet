@@ -1,7 +1,9 @@
 // The links that could be built on a map, and what each would cost.
 import unicode
+import ./mistakes { Mistake }
 import ./network { Ends, Network }
-import ./village_map { Mistake, VillageMap }
+import ./syntax
+import ./village_map { VillageMap }
 
 pub const max_routes = 5000
 const max_cost_digits = 9
@@ -49,10 +51,10 @@ pub fn Survey.add_line(edit self, line: [u8]) {
   claim identical(@map, old @map) and (old @routes).is_prefix_of(@routes)
   claim if fails { @routes.size == old @routes.size }
   claim if succeeds {
-    @routes.size == old @routes.size + Int(village_map.content_of(line) is not none)
+    @routes.size == old @routes.size + Int(syntax.content_of(line) is not none)
   }
 
-  text = village_map.content_of(line) else return
+  text = syntax.content_of(line) else return
   (link, some(quote)) = text.cut_last(':') else fail BadRoute.bad_cost
   cost = parse_cost(unicode.trim(quote)) else fail BadRoute.bad_cost
   ends = ends_of(@map, link)
@@ -66,7 +68,7 @@ fn parse_cost(digits: Str) -> Cost? {
 }
 
 fn ends_of(map: VillageMap, link: Str) -> Ends {
-  [first, second] = village_map.names_in(link, allows_lone_village: false) else fail BadRoute.chain
+  [first, second] = syntax.names_in(link, allows_lone_village: false) else fail BadRoute.chain
   from = map.find(first) else fail BadRoute.unknown_village(first)
   to = map.find(second) else fail BadRoute.unknown_village(second)
   if from == to { fail Mistake.link_to_itself }

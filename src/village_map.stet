@@ -1,36 +1,10 @@
-// A map as people write it, with names for its villages.
-import unicode
+// A map with names for its villages, and the draft from which it's built a line at a time.
 import ./game { Game }
 import ./masks { Village, max_links, max_villages }
+import ./mistakes { Mistake }
+import ./naming { is_just_a_name, is_same_name, key_of }
 import ./network { Ends, Network }
-
-const stray_dash_message = "a link needs one dash with a space on each side, and no other word can "
-  + "begin or end with a dash"
-
-const run_together_message =
-  "a name can't contain a comma, semicolon or tab, so give each link its own line"
-
-const like_a_cost_message =
-  "a name can't end in a colon and a number, which looks like a route's cost"
-
-pub table Mistake   | message: Text {
-  not_utf8          | "the line isn't UTF-8 text"
-  odd_line_ending   | "a line has to end in LF or CR LF"
-  bad_character     | "a name can't contain # or a control character"
-  no_dash           | "write a link as Ash - Birch, with a space on each side of the dash"
-  stray_dash        | stray_dash_message
-  missing_name      | "a link needs a village on each side of the dash"
-  run_together      | run_together_message
-  like_a_cost       | like_a_cost_message
-  link_to_itself    | "a link can't join a village to itself"
-  too_many_villages | "a map can have at most {max_villages} villages"
-  too_many_links    | "a map can have at most {max_links} links"
-  too_few_villages  | "a map needs at least two villages"
-}
-
-Mistake is Shown {
-  fn text(self) -> Text { @message }
-}
+import ./syntax { names_on }
 
 // The names' keys are kept, since a plan can look up 10,000 names, and a key is slow to work out.
 pub type VillageMap {
@@ -78,14 +52,6 @@ pub type Draft { names: List<Text>, links: List<Ends> }
   claim every ends in @links { ends.from < @names.size and ends.to < @names.size }
   claim every name in @names { is_just_a_name(name) }
 
-// Nothing in the name suggests that it was meant as more than a village's name.
-spec fn is_just_a_name(name: Str) -> Bool {
-  not has_stray_dash(name)
-    and not name.has(',')
-    and not name.has(';')
-    and not ends_like_a_cost(name)
-}
-
 spec fn are_distinct(names: [Text]) -> Bool {
   every j in 0..names.size {
     every i in 0..j { not is_same_name(names[i], names[j]) }
@@ -125,47 +91,6 @@ pub fn Draft.add_line(edit self, line: [u8]) {
   self = @with_chain(names_on(line))
 }
 
-// Takes a link such as "Ash - Birch", a chain such as "Ash - Birch - Cedar", or a village that may
-// have no link, as in "Dale -". A blank line has no names, and nor does one that starts with #.
-fn names_on(line: [u8]) -> List<Text> {
-  names_in(content_of(line) else return [], allows_lone_village: true)
-}
-
-// Returns the line without the spaces around it, or none if it's blank or a comment.
-pub fn content_of(line: [u8]) -> Str? {
-  text = unicode.trim(line.utf8() else fail Mistake.not_utf8)
-
-  // What follows a line break would be lost in a comment, or run into the name before it.
-  if text.chars.any(c => c is '\u{a}'..='\u{d}' | '\u{85}' | '\u{2028}' | '\u{2029}') {
-    fail Mistake.odd_line_ending
-  }
-
-  seen: Text = unicode.trim(visible(text))
-  if seen.is_empty() or seen.starts_with("#") { none } else { text }
-}
-
-pub fn names_in(text: Str, allows_lone_village: Bool) -> List<Text> {
-  if text.chars.any(c => c == '#' or (c != '\t' and c.is_unsafe_to_print())) {
-    fail Mistake.bad_character
-  }
-
-  var names = split_names(text)
-  if names.size == 1 { fail Mistake.no_dash }
-  if names.any(name => has_stray_dash(name)) { fail Mistake.stray_dash }
-  if allows_lone_village and names is [_, ""] { names.truncate(1) }
-  if names.has("") { fail Mistake.missing_name }
-  if names.any(name => name.has(',') or name.has(';')) or has_tab_in_a_name(text) {
-    fail Mistake.run_together
-  }
-
-  if names.any(name => ends_like_a_cost(name)) { fail Mistake.like_a_cost }
-  names
-}
-
-pub fn is_blank_or_comment(line: [u8]) -> Bool {
-  names_on(line).is_empty() catch _ { false }
-}
-
 pub fn Draft.finish(self) -> VillageMap {
   claim never panics
   claim succeeds == (@names.size >= 2)
@@ -176,47 +101,6 @@ pub fn Draft.finish(self) -> VillageMap {
   var network = Network.new(@names.size)
   for ends in @links { network.add_link(ends) }
   VillageMap { names: @names, network, keys: @names.map(name => key_of(name)) }
-}
-
-// Splits the text at each dash that stands alone, so that a name can have spaces and hyphens.
-pub fn split_names(text: Str) -> List<Text> {
-  unicode.words(text)
-    .filter(word => not visible(word).is_empty())
-    .split_where(word => visible(word) is "-" | "–" | "—")
-    .map(words => words.join(" "))
-}
-
-// A word that begins or ends with a dash is likely a link that was mistyped, as in "Birch -Cedar".
-// Taking it for part of a name would merge two villages.
-fn has_stray_dash(name: Str) -> Bool {
-  unicode.words(visible(name)).any(word => {
-    ["-", "–", "—", "−"].any(dash => word.starts_with(dash) or word.ends_with(dash))
-  })
-}
-
-// A route that's pasted into a map, as in "Glen - Tor: 900", would add a village called "Tor: 900".
-fn ends_like_a_cost(name: Str) -> Bool {
-  seen = visible(name)
-  digits = unicode.trim(seen.cut_last(':').1 else return false)
-  not digits.is_empty() and digits.bytes.all(byte => byte.is_digit())
-}
-
-// Cutting the text at its tabs makes more names only if one of them is between a name's words.
-fn has_tab_in_a_name(text: Str) -> Bool {
-  text.has('\t') and name_count(text.replace("\t", " - ")) > name_count(text)
-}
-
-fn name_count(text: Str) -> Int { split_names(text).count(name => not name.is_empty()) }
-
-// Leaves out what doesn't show, such as a zero-width space or a byte-order mark. A name is still
-// stored with them, since a joiner can change how the letters beside it are drawn.
-fn visible(text: Str) -> Text {
-  var seen = ""
-  for c in text.chars {
-    if not unicode.is_default_ignorable(c) { seen.push_char(c) }
-  }
-
-  seen
 }
 
 fn Draft.with_chain(self, names: [Text]) -> Draft {
@@ -272,8 +156,3 @@ fn find_name(names: [Text], name: Str) -> Village? {
   key = key_of(name)
   Village(try names.find_where(known => key_of(known) == key))
 }
-
-// Capitals and invisible characters don't matter, and nor does how an accent was typed.
-fn key_of(name: Str) -> Text { unicode.name_key(visible(name)) }
-
-spec fn is_same_name(one: Str, other: Str) -> Bool { key_of(one) == key_of(other) }

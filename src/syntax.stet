@@ -1,0 +1,60 @@
+// How a line is written: what's a comment, and how the rest splits into names.
+import unicode
+import ./mistakes { Mistake }
+import ./naming { ends_like_a_cost, has_stray_dash, visible }
+
+// Returns the line without the spaces around it, or none if it's blank or a comment.
+pub fn content_of(line: [u8]) -> Str? {
+  text = unicode.trim(line.utf8() else fail Mistake.not_utf8)
+
+  // What follows a line break would be lost in a comment, or run into the name before it.
+  if text.chars.any(c => c is '\u{a}'..='\u{d}' | '\u{85}' | '\u{2028}' | '\u{2029}') {
+    fail Mistake.odd_line_ending
+  }
+
+  seen: Text = unicode.trim(visible(text))
+  if seen.is_empty() or seen.starts_with("#") { none } else { text }
+}
+
+pub fn is_blank_or_comment(line: [u8]) -> Bool {
+  names_on(line).is_empty() catch _ { false }
+}
+
+// Takes a link such as "Ash - Birch", a chain such as "Ash - Birch - Cedar", or a village that may
+// have no link, as in "Dale -". A blank line has no names, and nor does one that starts with #.
+pub fn names_on(line: [u8]) -> List<Text> {
+  names_in(content_of(line) else return [], allows_lone_village: true)
+}
+
+pub fn names_in(text: Str, allows_lone_village: Bool) -> List<Text> {
+  if text.chars.any(c => c == '#' or (c != '\t' and c.is_unsafe_to_print())) {
+    fail Mistake.bad_character
+  }
+
+  var names = split_names(text)
+  if names.size == 1 { fail Mistake.no_dash }
+  if names.any(name => has_stray_dash(name)) { fail Mistake.stray_dash }
+  if allows_lone_village and names is [_, ""] { names.truncate(1) }
+  if names.has("") { fail Mistake.missing_name }
+  if names.any(name => name.has(',') or name.has(';')) or has_tab_in_a_name(text) {
+    fail Mistake.run_together
+  }
+
+  if names.any(name => ends_like_a_cost(name)) { fail Mistake.like_a_cost }
+  names
+}
+
+// Splits the text at each dash that stands alone, so that a name can have spaces and hyphens.
+pub fn split_names(text: Str) -> List<Text> {
+  unicode.words(text)
+    .filter(word => not visible(word).is_empty())
+    .split_where(word => visible(word) is "-" | "–" | "—")
+    .map(words => words.join(" "))
+}
+
+// Cutting the text at its tabs makes more names only if one of them is between a name's words.
+fn has_tab_in_a_name(text: Str) -> Bool {
+  text.has('\t') and name_count(text.replace("\t", " - ")) > name_count(text)
+}
+
+fn name_count(text: Str) -> Int { split_names(text).count(name => not name.is_empty()) }
