@@ -45,16 +45,29 @@ pub fn names_in(text: Str, allows_lone_village: Bool) -> List<Text> {
 }
 
 // Splits the text at each dash that stands alone, so that a name can have spaces and hyphens.
+// Whatever space was between a name's words, even a tab, becomes one plain space.
 pub fn split_names(text: Str) -> List<Text> {
-  unicode.words(text)
-    .filter(word => not visible(word).is_empty())
-    .split_where(word => visible(word) is "-" | "–" | "—")
-    .map(words => words.join(" "))
+  visible_words(text).split_where(word => is_separator(word)).map(words => words.join(" "))
 }
 
-// Cutting the text at its tabs makes more names only if one of them is between a name's words.
+// The names from `split_names` have lost their tabs, so this goes back to the text. A tab is in a
+// name if the nearest word on each side of it is part of one.
 fn has_tab_in_a_name(text: Str) -> Bool {
-  text.has('\t') and name_count(text.replace("\t", " - ")) > name_count(text)
+  if not text.has('\t') { return false }
+
+  var follows_a_name = false
+  for stretch in text.split('\t') {
+    words = visible_words(stretch)
+    (some(first), some(last)) = (words.first(), words.last()) else continue
+    if follows_a_name and not is_separator(first) { return true }
+    follows_a_name = not is_separator(last)
+  }
+
+  false
 }
 
-fn name_count(text: Str) -> Int { split_names(text).count(name => not name.is_empty()) }
+fn visible_words(text: Str) -> List<Str> {
+  unicode.words(text).filter(word => not visible(word).is_empty())
+}
+
+fn is_separator(word: Str) -> Bool { visible(word) is "-" | "–" | "—" }
