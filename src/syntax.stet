@@ -16,8 +16,9 @@ pub fn content_of(line: [u8]) -> Str? {
   if seen.is_empty() or seen.starts_with("#") { none } else { text }
 }
 
+// A line that isn't UTF-8, or that has a break inside it, is neither.
 pub fn is_blank_or_comment(line: [u8]) -> Bool {
-  names_on(line).is_empty() catch _ { false }
+  (content_of(line) is none) catch _ { false }
 }
 
 // Takes a link such as "Ash - Birch", a chain such as "Ash - Birch - Cedar", or a village that may
