@@ -6,7 +6,8 @@ import ./naming { is_just_a_name, is_same_name, key_of }
 import ./network { Ends, Network }
 import ./syntax { names_on }
 
-// The names' keys are kept, since a plan can look up 10,000 names, and a key is slow to work out.
+// A village is found by its name's key, here and in a draft. The keys are kept, since a plan can
+// look up 10,000 names, and a key is slow to work out.
 pub type VillageMap {
   pub readonly names: List<Text>,
   pub readonly network: Network,
@@ -14,8 +15,7 @@ pub type VillageMap {
 }
   claim @names.size == @network.village_count and are_distinct(@names)
   claim every name in @names { is_just_a_name(name) }
-  claim @keys.size == @names.size
-    and every village, name in @names { @keys[village] == key_of(name) }
+  claim are_keys_of(@keys, @names)
 
 pub spec fn VillageMap.is_played_in(self, game: Game) -> Bool {
   identical(game.network, Frozen.of(@network))
@@ -46,16 +46,21 @@ pub fn VillageMap.with_links(self, added: [Ends]) -> VillageMap {
   VillageMap { ..self, network }
 }
 
-// A map that's still being entered.
-pub type Draft { names: List<Text>, links: List<Ends> }
+// A map that's still being entered. It's copied for each line, so the copies share their keys.
+pub type Draft { names: List<Text>, keys: Frozen<List<Text>>, links: List<Ends> }
   claim @names.size <= max_villages and @links.size <= max_links and are_distinct(@names)
   claim every ends in @links { ends.from < @names.size and ends.to < @names.size }
   claim every name in @names { is_just_a_name(name) }
+  claim are_keys_of(@keys, @names)
 
 spec fn are_distinct(names: [Text]) -> Bool {
   every j in 0..names.size {
     every i in 0..j { not is_same_name(names[i], names[j]) }
   }
+}
+
+spec fn are_keys_of(keys: [Text], names: [Text]) -> Bool {
+  keys.size == names.size and every village, name in names { keys[village] == key_of(name) }
 }
 
 // This is the earlier draft with a link from each name of the chain to the next. It has each of
@@ -81,7 +86,7 @@ spec fn Draft.is_called(self, village: Int, name: Str) -> Bool {
 pub fn Draft.new() -> Draft {
   claim result.names.is_empty() and result.links.is_empty()
 
-  Draft { names: [], links: [] }
+  Draft { names: [], keys: Frozen.of([]), links: [] }
 }
 
 pub fn Draft.add_line(edit self, line: [u8]) {
@@ -100,7 +105,7 @@ pub fn Draft.finish(self) -> VillageMap {
 
   var network = Network.new(@names.size)
   for ends in @links { network.add_link(ends) }
-  VillageMap { names: @names, network, keys: @names.map(name => key_of(name)) }
+  VillageMap { names: @names, network, keys: @keys }
 }
 
 fn Draft.with_chain(self, names: [Text]) -> Draft {
@@ -139,20 +144,10 @@ fn Draft.find_or_add(edit self, name: Str) -> Village {
       and @names[@names.size - 1] == name)
   claim if succeeds { @is_called(result, name) }
 
-  if find_name(@names, name) is some(village) { return village }
+  key = key_of(name)
+  if @keys.find(key) is some(village) { return village }
   if @names.size == max_villages { fail Mistake.too_many_villages }
   @names.push(name)
+  @keys.edit_value(keys => keys.push(key))
   @names.size - 1
-}
-
-fn find_name(names: [Text], name: Str) -> Village? {
-  proved require names.size <= max_villages
-  claim if result is some(village) {
-    village < names.size and is_same_name(names[village], name)
-  } else {
-    every known in names { not is_same_name(known, name) }
-  }
-
-  key = key_of(name)
-  Village(try names.find_where(known => key_of(known) == key))
 }
