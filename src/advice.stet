@@ -86,12 +86,12 @@ fn best_link(existing: [Ends], groups: [Villages]) -> Ends {
     }
   }
 
-  links_joining(groups).min_by(
+  possible_links_between(groups).min_by(
     ends => (neighbors[ends.from].has(ends.to), link_counts[ends.from] + link_counts[ends.to])
   ) else never
 }
 
-fn links_joining(groups: [Villages]) -> List<Ends> {
+fn possible_links_between(groups: [Villages]) -> List<Ends> {
   proved require are_several(groups)
   claim never panics
   claim terminates

@@ -83,8 +83,8 @@ pub fn has_cycle(villages: Int, pairs: [Pair]) -> Bool {
   Set.of(labels(villages, pairs)).size > villages - pairs.size
 }
 
-// Makes a map of 64 villages from two spanning trees and spares, in a random order.
-pub fn largest_plan(seed: u64, spares: Int = 130) -> Plan {
+// Makes a map of 64 villages from two spanning trees and some extra links, in a random order.
+pub fn largest_plan(seed: u64, extra_links: Int = 130) -> Plan {
   var rng = random.new(seed), pairs = List<Pair>()
   for _ in 0..2 {
     var order = List.filled_by(64, village => village)
@@ -92,7 +92,7 @@ pub fn largest_plan(seed: u64, spares: Int = 130) -> Plan {
     for i in 1..64 { pairs.push((order[rng.below(i)], order[i])) }
   }
 
-  for _ in 0..spares {
+  for _ in 0..extra_links {
     from = rng.below(64)
     pairs.push((from, (from + 1 + rng.below(63)) % 64))
   }

@@ -54,9 +54,14 @@ test "once it's winning, from the start or after a slip, the computer wins" (
   expect_keeps_any_lead(model.random_plan(seed, 24, 256), seed, first, computer)
 }
 
-test "it wins on the largest maps, even with no link to spare" {
+test "it wins on the largest maps, even with no extra link" {
   seed = u64(each(0..10))
-  expect_keeps_any_lead(model.largest_plan(seed, spares: each(0, 130)), seed, :cutter, :securer)
+  expect_keeps_any_lead(
+    model.largest_plan(seed, extra_links: each(0, 130)),
+    seed,
+    :cutter,
+    :securer,
+  )
 }
 
 test "a link that alone holds two towns together is taken at once, by either side" {

@@ -27,7 +27,7 @@ test "the answer is the same whatever forests it starts from" (seed: u64, earlie
 }
 
 test "two shuffled trees are pulled apart again" (seed: u64) {
-  expect checked_shortfall(model.largest_plan(seed, spares: each(0, 130))) == 0
+  expect checked_shortfall(model.largest_plan(seed, extra_links: each(0, 130))) == 0
 }
 
 test "links have to be swapped when the first tree takes all of a village's" {
@@ -35,7 +35,7 @@ test "links have to be swapped when the first tree takes all of a village's" {
   expect checked_shortfall(plan) == 0
 }
 
-test "spare links inside two towns don't make up for one link between them" {
+test "extra links inside two towns don't make up for one link between them" {
   plan = Plan { villages: 4, pairs: List.filled(5, (0, 1)) + [(2, 3), (2, 3), (1, 2)] }
   game = Game.new(plan.network(), :cutter)
   groups = strong_groups(game, largest_forests(game, no_forests))

@@ -34,12 +34,12 @@ pub spec fn Outlook.is_true_of(self, network: Network, routes: [Route], chosen: 
 pub data Proposal { routes: List<Route>, outlook: Outlook }
 
 // The routes that help, from the cheapest, and how many links short the map is with them all. A
-// spare helps without joining two pieces.
-data Shortlist { joining: List<Route>, spares: List<Route>, shortfall: Int }
+// reinforcement helps without joining two pieces.
+data Shortlist { joining: List<Route>, reinforcing: List<Route>, shortfall: Int }
 
 // The links of one tree form a matroid, and so do those of two. So the best way to gain any number
 // of either is to go through the routes from the cheapest, and take each one that helps. Those that
-// join pieces get the budget first, and what's left of it goes on the spares.
+// join pieces get the budget first, and what's left of it goes on the reinforcements.
 pub fn propose(network: Network, routes: [Route], budget: Size?) -> Proposal {
   proved require are_routes_on(network, routes)
   claim never panics
@@ -60,14 +60,14 @@ pub fn propose(network: Network, routes: [Route], budget: Size?) -> Proposal {
 
   by_rank = routes.sorted_by(route => route.rank())
   shortlist = shortlist_of(network, by_rank)
-  full_cost = cost_of(shortlist.joining) + cost_of(shortlist.spares)
+  full_cost = cost_of(shortlist.joining) + cost_of(shortlist.reinforcing)
   limit = budget else full_cost
   joins = affordable(shortlist.joining, limit)
-  spares = affordable(shortlist.spares, limit - cost_of(joins))
+  reinforcements = affordable(shortlist.reinforcing, limit - cost_of(joins))
 
   outlook: Outlook = if shortlist.shortfall > 0 {
     :out_of_reach(shortlist.shortfall)
-  } else if shortlist.joining.is_empty() and shortlist.spares.is_empty() {
+  } else if shortlist.joining.is_empty() and shortlist.reinforcing.is_empty() {
     :already_safe
   } else if full_cost <= limit {
     :made_safe
@@ -75,13 +75,17 @@ pub fn propose(network: Network, routes: [Route], budget: Size?) -> Proposal {
     :needs_budget(full_cost)
   }
 
-  picked = joins + spares
+  picked = joins + reinforcements
   chosen = routes.filter(route => picked.has(route))
   proof {
     choices.line_order_is_a_choice(network, routes, picked)
-    picks_are_best(shortlist, network, routes, by_rank, budget, joins.size, spares.size, chosen)
+    picks_are_best(
+      shortlist, network, routes, by_rank, budget, joins.size, reinforcements.size, chosen,
+    )
     choices.unbeaten_is_safe_for_least(network, routes, budget, chosen)
-    weigh_up_safety(shortlist, network, routes, by_rank, limit, joins.size, spares.size, chosen)
+    weigh_up_safety(
+      shortlist, network, routes, by_rank, limit, joins.size, reinforcements.size, chosen,
+    )
   }
 
   Proposal { routes: chosen, outlook }
@@ -106,13 +110,14 @@ fn shortlist_of(network: Network, by_rank: [Route]) -> Shortlist {
   claim is_shortlist(result, network, by_rank)
 
   var one_tree = Skeleton.of(network, 1), two_trees = Skeleton.of(network, 2)
-  var joining = List<Route>(), spares = List<Route>()
+  var joining = List<Route>(), reinforcing = List<Route>()
   spec var helpful = List<Route>()
   for done, route in by_rank {
-    // Each list does as much as all the routes so far, and has none to spare.
+    // Each list does as much as all the routes so far, and needs every one that it has.
     invariant tracks(one_tree, network, by_rank[..done], joining)
       and tracks(two_trees, network, by_rank[..done], helpful)
-    invariant is_permutation(joining + spares, helpful) and is_drawn_from(spares, by_rank[..done])
+    invariant is_permutation(joining + reinforcing, helpful)
+      and is_drawn_from(reinforcing, by_rank[..done])
 
     spec (one_before, two_before) = (one_tree, two_trees)
     joins = one_tree.offer(route.ends)
@@ -124,10 +129,10 @@ fn shortlist_of(network: Network, by_rank: [Route]) -> Shortlist {
     }
 
     spec helpful = if helps { helpful + [route] } else { helpful }
-    if joins { joining.push(route) } else if helps { spares.push(route) }
+    if joins { joining.push(route) } else if helps { reinforcing.push(route) }
   }
 
-  shortlist = Shortlist { joining, spares, shortfall: two_trees.shortfall() }
+  shortlist = Shortlist { joining, reinforcing, shortfall: two_trees.shortfall() }
   proof finish_tracking(one_tree, two_trees, network, by_rank, helpful, shortlist)
   shortlist
 }

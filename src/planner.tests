@@ -47,7 +47,7 @@ test "at every budget that matters, it takes the best of all the choices" (seed:
 
 fn quote(from: Int, to: Int, cost: Int) -> Quote { Quote { pair: (from, to), cost } }
 
-test "a cut-off village comes before any number of spares, and the change goes on those" {
+test "a cut-off village comes before any reinforcements, and the change goes on those" {
   plan = Plan { villages: 4, pairs: [(0, 1), (1, 2)] }
   quotes = [quote(0, 2, 100), quote(0, 1, 200), quote(3, 2, 500)]
   expect places_in(proposal_for(plan, quotes, 499)) == [0, 1]
@@ -63,7 +63,8 @@ test "a route that's free but no help is left out, and a tie goes to the earlier
 test "among the most routes, it finds two cheap trees that dearer ones hide" {
   seed = u64(each(0..3))
   var rng = random.new(seed)
-  cheap = model.largest_plan(seed, spares: 0).pairs.map(pair => Quote { pair, cost: 999_999_998 })
+  cheap =
+    model.largest_plan(seed, extra_links: 0).pairs.map(pair => Quote { pair, cost: 999_999_998 })
   dear = model.random_quotes(edit rng, 64, max_routes - cheap.size)
     .map(other => Quote { ..other, cost: 999_999_999 })
   var quotes = cheap + dear

@@ -47,7 +47,7 @@ pub fn suggest(map: VillageMap) -> Text {
   excess = map.network.ends.size + added.size - max_links
   if excess > 0 {
     text.add("\nA map can have {max_links} links, so drop any {excess} of these to make room.\n")
-    text.add(link_list(map, "Links that aren't needed", spare_links(verdict)))
+    text.add(link_list(map, "Links that aren't needed", links_in_neither_tree(verdict)))
   }
 
   text
@@ -139,7 +139,7 @@ fn two_trees(map: VillageMap, verdict: Verdict) -> Text {
   )
     + link_list(map, "Tree A", first)
     + link_list(map, "Tree B", second)
-    + link_list(map, "In neither tree", spare_links(verdict))
+    + link_list(map, "In neither tree", links_in_neither_tree(verdict))
 }
 
 // With one link missing, one tree is whole and the other is in two halves.
@@ -164,7 +164,7 @@ fn broken_trees(verdict: Verdict) -> Text {
   text
 }
 
-fn spare_links(verdict: Verdict) -> Links {
+fn links_in_neither_tree(verdict: Verdict) -> Links {
   verdict.game.open().without(verdict.forests[0]).without(verdict.forests[1])
 }
 

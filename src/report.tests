@@ -31,7 +31,7 @@ test "it does on the largest maps, with two trees or one link short of them" {
   seed = u64(each(0..3))
   expect checked_winners(model.largest_plan(seed)) == (true, true)
 
-  var tight = model.largest_plan(seed, spares: 0)
+  var tight = model.largest_plan(seed, extra_links: 0)
   expect checked_winners(tight) == (true, true)
   _ = tight.pairs.pop()
   expect checked_winners(tight) == (false, true)
@@ -88,8 +88,8 @@ test "on a full map, any of the links that aren't needed can make room" (seed: u
   excess = plan.pairs.size + added.size - max_links
   expect text.contains("drop any {excess} of these")
 
-  var spares = Position { plan }.links_under("Links that aren't needed", text)
-  rng.shuffle(edit spares)
-  for link in spares[..excess].sorted().reversed() { _ = plan.pairs.remove(link - 1) }
+  var unneeded = Position { plan }.links_under("Links that aren't needed", text)
+  rng.shuffle(edit unneeded)
+  for link in unneeded[..excess].sorted().reversed() { _ = plan.pairs.remove(link - 1) }
   expect checked_winners(with_pairs(plan, added)) == (true, true)
 }

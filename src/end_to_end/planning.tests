@@ -100,7 +100,7 @@ test "a budget that falls short is told what would do" with scenarios {
   })
 }
 
-test "joining a cut-off village matters more than two spares" with scenarios {
+test "joining a cut-off village matters more than two reinforcements" with scenarios {
   with_program(() => {
     routes = "Ash - Cedar: 100\nAsh - Birch: 200\nTor - Cedar: 500\n"
     expect run_plan("Ash - Birch - Cedar\nTor -\n", routes, "--budget 599") == answered("""

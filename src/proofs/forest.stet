@@ -93,15 +93,15 @@ pub proof fn Forest.path_is_enough(self, ends: Ends, kept: Links) {
   claim @game.network.connects(@path(ends).union(@game.secured), ends.from, ends.to)
 
   network = @game.network
-  if kept.without(@path(ends)).lowest() is some(spare) {
-    rest = kept.minus(spare)
-    kept.size_is_one_more(rest, spare)
-    network.link_merges_pieces(rest.union(@game.secured), kept.union(@game.secured), spare)
-    @link_divides(rest.union(@game.secured), spare)
-    pair = network.ends[spare]
-    prove @path(pair).has(spare)
-    prove @to_root[pair.from].has(spare) != @to_root[pair.to].has(spare)
-    prove @to_root[ends.from].has(spare) == @to_root[ends.to].has(spare)
+  if kept.without(@path(ends)).lowest() is some(off_path) {
+    rest = kept.minus(off_path)
+    kept.size_is_one_more(rest, off_path)
+    network.link_merges_pieces(rest.union(@game.secured), kept.union(@game.secured), off_path)
+    @link_divides(rest.union(@game.secured), off_path)
+    pair = network.ends[off_path]
+    prove @path(pair).has(off_path)
+    prove @to_root[pair.from].has(off_path) != @to_root[pair.to].has(off_path)
+    prove @to_root[ends.from].has(off_path) == @to_root[ends.to].has(off_path)
     @path_is_enough(ends, rest)
   } else {
     network.more_links_connect(kept.union(@game.secured), @path(ends).union(@game.secured))

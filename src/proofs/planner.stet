@@ -39,9 +39,9 @@ spec fn is_greedy(network: Network, trees: TreeCount, routes: [Route], kept: [Ro
 }
 
 spec fn is_shortlist(shortlist: Shortlist, network: Network, routes: [Route]) -> Bool {
-  helpful = shortlist.joining + shortlist.spares
+  helpful = shortlist.joining + shortlist.reinforcing
   is_drawn_from(shortlist.joining, routes)
-    and is_drawn_from(shortlist.spares, routes)
+    and is_drawn_from(shortlist.reinforcing, routes)
     and is_set(helpful)
     and helpful.size <= routes.size
     and is_greedy(network, 1, routes, shortlist.joining)
@@ -141,14 +141,14 @@ proof fn finish_tracking(
   helpful: [Route],
   shortlist: Shortlist,
 ) {
-  spec both = shortlist.joining + shortlist.spares
+  spec both = shortlist.joining + shortlist.reinforcing
 
   require one_tree.trees == 1,
     two_trees.trees == 2,
     tracks(one_tree, network, routes, shortlist.joining),
     tracks(two_trees, network, routes, helpful),
     is_permutation(both, helpful),
-    is_drawn_from(shortlist.spares, routes),
+    is_drawn_from(shortlist.reinforcing, routes),
     shortlist.shortfall == two_trees.shortfall()
 
   claim is_shortlist(shortlist, network, routes)
@@ -158,15 +158,15 @@ proof fn finish_tracking(
   choices.order_is_ignored(network, both, helpful)
 }
 
-// The first few of the routes that join pieces, and of the spares.
-spec fn Shortlist.picks(self, joins: Int, spares: Int) -> [Route] {
-  require @can_pick(joins, spares)
+// The first few of the routes that join pieces, and of the reinforcements.
+spec fn Shortlist.picks(self, joins: Int, reinforcements: Int) -> [Route] {
+  require @can_pick(joins, reinforcements)
 
-  @joining[..joins] + @spares[..spares]
+  @joining[..joins] + @reinforcing[..reinforcements]
 }
 
-spec fn Shortlist.can_pick(self, joins: Int, spares: Int) -> Bool {
-  0 <= joins <= @joining.size and 0 <= spares <= @spares.size
+spec fn Shortlist.can_pick(self, joins: Int, reinforcements: Int) -> Bool {
+  0 <= joins <= @joining.size and 0 <= reinforcements <= @reinforcing.size
 }
 
 spec fn is_set_of(choice: [Route], routes: [Route]) -> Bool {
@@ -179,17 +179,17 @@ proof fn picks_do_their_share(
   network: Network,
   routes: [Route],
   joins: Int,
-  spares: Int,
+  reinforcements: Int,
 ) {
-  require is_shortlist(shortlist, network, routes), shortlist.can_pick(joins, spares)
+  require is_shortlist(shortlist, network, routes), shortlist.can_pick(joins, reinforcements)
 
-  spec picks = shortlist.picks(joins, spares)
+  spec picks = shortlist.picks(joins, reinforcements)
   claim short_by(network, picks, 1) <= short_by(network, [], 1) - joins
-  claim short_by(network, picks, 2) <= short_by(network, [], 2) - joins - spares
+  claim short_by(network, picks, 2) <= short_by(network, [], 2) - joins - reinforcements
 
-  helpful = shortlist.joining + shortlist.spares
+  helpful = shortlist.joining + shortlist.reinforcing
   few_are_left_out(shortlist.joining, joins, picks)
-  few_are_left_out(shortlist.spares, spares, picks)
+  few_are_left_out(shortlist.reinforcing, reinforcements, picks)
   choices.each_route_helps_once(network, shortlist.joining, picks, 1)
   choices.each_route_helps_once(network, helpful, picks, 2)
 }
@@ -271,41 +271,43 @@ proof fn rival_outweighs_joins(
   }
 }
 
-// The same goes for picks with spares, so long as no spare was picked above a join that wasn't. If
-// the picks are just the first of all the routes that help, it's enough to be as few links short.
+// The same goes for picks with reinforcements, so long as none was picked above a join that wasn't.
+// If the picks are just the first of all the routes that help, it's enough to be as few links
+// short.
 proof fn rival_outweighs_picks(
   shortlist: Shortlist,
   network: Network,
   routes: [Route],
   rival: [Route],
   joins: Int,
-  spares: Int,
+  reinforcements: Int,
 ) {
   require is_shortlist(shortlist, network, routes),
     is_set_of(rival, routes),
-    shortlist.can_pick(joins, spares),
-    short_by(network, rival, 2) <= short_by(network, [], 2) - joins - spares,
-    spares == 0 or rest_is_from(shortlist.joining, joins, shortlist.spares[spares - 1].rank()),
+    shortlist.can_pick(joins, reinforcements),
+    short_by(network, rival, 2) <= short_by(network, [], 2) - joins - reinforcements,
+    reinforcements == 0
+      or rest_is_from(shortlist.joining, joins, shortlist.reinforcing[reinforcements - 1].rank()),
     joins == 0
-      or rest_is_from(shortlist.spares, spares, shortlist.joining[joins - 1].rank())
+      or rest_is_from(shortlist.reinforcing, reinforcements, shortlist.joining[joins - 1].rank())
       or short_by(network, rival, 1) <= short_by(network, [], 1) - joins
-  claim outweighs(rival, shortlist.picks(joins, spares))
+  claim outweighs(rival, shortlist.picks(joins, reinforcements))
 
-  helpful = shortlist.joining + shortlist.spares
+  helpful = shortlist.joining + shortlist.reinforcing
   prove every rank: Int {
-    count_from(rival, rank) >= count_from(shortlist.picks(joins, spares), rank)
+    count_from(rival, rank) >= count_from(shortlist.picks(joins, reinforcements), rank)
   } by {
     rival_is_bounded(network, 1, routes, shortlist.joining, rival, rank)
     rival_is_bounded(network, 2, routes, helpful, rival, rank)
     count_the_first(shortlist.joining, joins, rank)
-    count_the_first(shortlist.spares, spares, rank)
+    count_the_first(shortlist.reinforcing, reinforcements, rank)
   }
 }
 
-// The budget went on the routes that join pieces, and then on the spares.
-spec fn Shortlist.spends(self, limit: Int, joins: Int, spares: Int) -> Bool {
+// The budget went on the routes that join pieces, and then on the reinforcements.
+spec fn Shortlist.spends(self, limit: Int, joins: Int, reinforcements: Int) -> Bool {
   is_most_affordable(@joining, joins, limit)
-    and is_most_affordable(@spares, spares, limit - price(@joining[..joins]))
+    and is_most_affordable(@reinforcing, reinforcements, limit - price(@joining[..joins]))
 }
 
 proof fn price_of_one_more(kept: [Route], count: Int) {
@@ -317,11 +319,17 @@ proof fn price_of_one_more(kept: [Route], count: Int) {
   }
 }
 
-proof fn spares_are_cheaper(shortlist: Shortlist, limit: Int, joins: Int, spares: Int) {
-  require shortlist.spends(limit, joins, spares)
-  claim spares == 0 or rest_is_from(shortlist.joining, joins, shortlist.spares[spares - 1].rank())
+proof fn reinforcements_are_cheaper(
+  shortlist: Shortlist,
+  limit: Int,
+  joins: Int,
+  reinforcements: Int,
+) {
+  require shortlist.spends(limit, joins, reinforcements)
+  claim reinforcements == 0
+    or rest_is_from(shortlist.joining, joins, shortlist.reinforcing[reinforcements - 1].rank())
 
-  if spares > 0 { price_of_one_more(shortlist.spares, spares - 1) }
+  if reinforcements > 0 { price_of_one_more(shortlist.reinforcing, reinforcements - 1) }
 }
 
 // To leave fewer pieces, a rival has to outweigh one more join than the budget pays for.
@@ -352,26 +360,27 @@ proof fn less_short_costs_more(
   rival: [Route],
   limit: Int,
   joins: Int,
-  spares: Int,
+  reinforcements: Int,
 ) {
   require is_shortlist(shortlist, network, routes),
     is_set_of(rival, routes),
-    shortlist.spends(limit, joins, spares),
+    shortlist.spends(limit, joins, reinforcements),
     short_by(network, rival, 1) <= short_by(network, [], 1) - joins,
-    short_by(network, rival, 2) < short_by(network, [], 2) - joins - spares
-  claim (joins < shortlist.joining.size or spares < shortlist.spares.size) and price(rival) > limit
+    short_by(network, rival, 2) < short_by(network, [], 2) - joins - reinforcements
+  claim (joins < shortlist.joining.size or reinforcements < shortlist.reinforcing.size)
+    and price(rival) > limit
 
-  rival_is_no_better_than_all(network, 2, routes, shortlist.joining + shortlist.spares, rival)
-  price_of_one_more(shortlist.spares, spares)
-  if spares < shortlist.spares.size
-      and rest_is_from(shortlist.joining, joins, shortlist.spares[spares].rank()) {
-    rival_outweighs_picks(shortlist, network, routes, rival, joins, spares + 1)
-    choices.heavier_costs_more(rival, shortlist.picks(joins, spares + 1))
+  rival_is_no_better_than_all(network, 2, routes, shortlist.joining + shortlist.reinforcing, rival)
+  price_of_one_more(shortlist.reinforcing, reinforcements)
+  if reinforcements < shortlist.reinforcing.size
+      and rest_is_from(shortlist.joining, joins, shortlist.reinforcing[reinforcements].rank()) {
+    rival_outweighs_picks(shortlist, network, routes, rival, joins, reinforcements + 1)
+    choices.heavier_costs_more(rival, shortlist.picks(joins, reinforcements + 1))
   } else {
-    rival_outweighs_picks(shortlist, network, routes, rival, joins + 1, spares)
+    rival_outweighs_picks(shortlist, network, routes, rival, joins + 1, reinforcements)
 
-    // The next route is a join, which the budget didn't cover even without the spares.
-    choices.heavier_costs_more(rival, shortlist.picks(joins + 1, spares))
+    // The next route is a join, which the budget didn't cover even without the reinforcements.
+    choices.heavier_costs_more(rival, shortlist.picks(joins + 1, reinforcements))
   }
 }
 
@@ -382,26 +391,27 @@ proof fn rival_beats_no_picks(
   rival: [Route],
   limit: Int,
   joins: Int,
-  spares: Int,
+  reinforcements: Int,
 ) {
   require is_shortlist(shortlist, network, routes),
     is_set_of(rival, routes),
-    shortlist.spends(limit, joins, spares),
-    price(rival) <= limit or (joins == shortlist.joining.size and spares == shortlist.spares.size)
+    shortlist.spends(limit, joins, reinforcements),
+    price(rival) <= limit
+      or (joins == shortlist.joining.size and reinforcements == shortlist.reinforcing.size)
 
-  spec picks = shortlist.picks(joins, spares)
+  spec picks = shortlist.picks(joins, reinforcements)
   claim not beats(network, rival, picks)
 
-  picks_do_their_share(shortlist, network, routes, joins, spares)
+  picks_do_their_share(shortlist, network, routes, joins, reinforcements)
   if short_by(network, rival, 1) > short_by(network, picks, 1) { return }
   if short_by(network, rival, 1) < short_by(network, picks, 1) {
     fewer_pieces_cost_more(shortlist, network, routes, rival, limit, joins)
   } else if short_by(network, rival, 2) < short_by(network, picks, 2) {
-    less_short_costs_more(shortlist, network, routes, rival, limit, joins, spares)
+    less_short_costs_more(shortlist, network, routes, rival, limit, joins, reinforcements)
   } else if short_by(network, rival, 2) == short_by(network, picks, 2) {
-    // The spares were paid for out of a sum that the next join didn't fit in.
-    spares_are_cheaper(shortlist, limit, joins, spares)
-    rival_outweighs_picks(shortlist, network, routes, rival, joins, spares)
+    // The reinforcements were paid for out of a sum that the next join didn't fit in.
+    reinforcements_are_cheaper(shortlist, limit, joins, reinforcements)
+    rival_outweighs_picks(shortlist, network, routes, rival, joins, reinforcements)
     choices.heavier_costs_more(rival, picks)
     if price(rival) == price(picks) and rival.size == picks.size {
       choices.heavier_loses_a_tie(rival, picks)
@@ -409,10 +419,10 @@ proof fn rival_beats_no_picks(
   }
 }
 
-proof fn enough_buys_all(shortlist: Shortlist, limit: Int, joins: Int, spares: Int) {
-  require shortlist.spends(limit, joins, spares)
-  claim (price(shortlist.joining) + price(shortlist.spares) <= limit)
-    == (joins == shortlist.joining.size and spares == shortlist.spares.size)
+proof fn enough_buys_all(shortlist: Shortlist, limit: Int, joins: Int, reinforcements: Int) {
+  require shortlist.spends(limit, joins, reinforcements)
+  claim (price(shortlist.joining) + price(shortlist.reinforcing) <= limit)
+    == (joins == shortlist.joining.size and reinforcements == shortlist.reinforcing.size)
 }
 
 proof fn picks_are_best(
@@ -422,25 +432,25 @@ proof fn picks_are_best(
   by_rank: [Route],
   budget: Size?,
   joins: Int,
-  spares: Int,
+  reinforcements: Int,
   chosen: [Route],
 ) {
   spec limit = if budget is some(amount) {
     amount
   } else {
-    price(shortlist.joining) + price(shortlist.spares)
+    price(shortlist.joining) + price(shortlist.reinforcing)
   }
 
   require is_shortlist(shortlist, network, by_rank),
     (every route in routes { by_rank.has(route) }),
-    shortlist.spends(limit, joins, spares),
-    is_permutation(chosen, shortlist.picks(joins, spares))
+    shortlist.spends(limit, joins, reinforcements),
+    is_permutation(chosen, shortlist.picks(joins, reinforcements))
 
   claim every rival: List<Route> {
     if is_allowed(rival, routes, budget) { not beats(network, rival, chosen) }
   } by {
-    rival_beats_no_picks(shortlist, network, by_rank, rival, limit, joins, spares)
-    choices.order_beats_nothing(network, rival, chosen, shortlist.picks(joins, spares))
+    rival_beats_no_picks(shortlist, network, by_rank, rival, limit, joins, reinforcements)
+    choices.order_beats_nothing(network, rival, chosen, shortlist.picks(joins, reinforcements))
   }
 }
 
@@ -451,7 +461,7 @@ proof fn shortlist_is_least(
   routes: [Route],
   by_rank: [Route],
 ) {
-  spec helpful = shortlist.joining + shortlist.spares
+  spec helpful = shortlist.joining + shortlist.reinforcing
 
   require are_routes_on(network, routes),
     is_permutation(by_rank, routes),
@@ -460,12 +470,12 @@ proof fn shortlist_is_least(
 
   claim is_least_for_safety(network, routes, price(helpful))
 
-  (joins, spares) = (shortlist.joining.size, shortlist.spares.size)
+  (joins, reinforcements) = (shortlist.joining.size, shortlist.reinforcing.size)
   unfold is_greedy(network, 2, by_rank, helpful)
   prove every rival: List<Route> {
     if is_choice(rival, routes) and is_safe_with(network, rival) { price(rival) >= price(helpful) }
   } by {
-    rival_outweighs_picks(shortlist, network, by_rank, rival, joins, spares)
+    rival_outweighs_picks(shortlist, network, by_rank, rival, joins, reinforcements)
     choices.heavier_costs_more(rival, helpful)
   }
 
@@ -482,31 +492,31 @@ proof fn weigh_up_safety(
   by_rank: [Route],
   limit: Int,
   joins: Int,
-  spares: Int,
+  reinforcements: Int,
   chosen: [Route],
 ) {
-  spec full_cost = price(shortlist.joining) + price(shortlist.spares)
+  spec full_cost = price(shortlist.joining) + price(shortlist.reinforcing)
 
   require are_routes_on(network, routes),
     is_permutation(by_rank, routes),
     is_shortlist(shortlist, network, by_rank),
-    shortlist.spends(limit, joins, spares),
-    is_permutation(chosen, shortlist.picks(joins, spares))
+    shortlist.spends(limit, joins, reinforcements),
+    is_permutation(chosen, shortlist.picks(joins, reinforcements))
 
   claim shortlist.shortfall == short_by(network, routes, 2)
   claim short_by(network, [], 2)
-    == shortlist.shortfall + shortlist.joining.size + shortlist.spares.size
-  claim chosen.size == joins + spares
+    == shortlist.shortfall + shortlist.joining.size + shortlist.reinforcing.size
+  claim chosen.size == joins + reinforcements
   claim is_safe_with(network, chosen) == (shortlist.shortfall == 0 and full_cost <= limit)
   claim if full_cost <= limit { price(chosen) == full_cost }
   claim if shortlist.shortfall == 0 { is_least_for_safety(network, routes, full_cost) }
 
-  helpful = shortlist.joining + shortlist.spares
-  picks = shortlist.picks(joins, spares)
+  helpful = shortlist.joining + shortlist.reinforcing
+  picks = shortlist.picks(joins, reinforcements)
   choices.order_is_ignored(network, by_rank, routes)
   unfold is_greedy(network, 2, by_rank, helpful)
   choices.order_is_ignored(network, chosen, picks)
   choices.each_route_helps_once(network, picks, [], 2)
-  enough_buys_all(shortlist, limit, joins, spares)
+  enough_buys_all(shortlist, limit, joins, reinforcements)
   if shortlist.shortfall == 0 { shortlist_is_least(shortlist, network, routes, by_rank) }
 }
