@@ -1,8 +1,8 @@
 import random
-import ./model { Plan }
+import ./model { Graph }
 
 fn triangle(first: Side) -> Game {
-  Game.new(Plan { villages: 3, pairs: [(0, 1), (1, 2), (2, 0)] }.network(), first)
+  Game.new(Graph { villages: 3, pairs: [(0, 1), (1, 2), (2, 0)] }.network(), first)
 }
 
 test "two secured sides of a triangle win it for the securer" {
@@ -15,14 +15,14 @@ test "two secured sides of a triangle win it for the securer" {
 }
 
 test "the game stops as soon as a village is cut off" {
-  var game = Game.new(Plan { villages: 3, pairs: [(0, 1), (1, 2), (1, 2)] }.network(), :cutter)
+  var game = Game.new(Graph { villages: 3, pairs: [(0, 1), (1, 2), (1, 2)] }.network(), :cutter)
   game.play(0)
   expect game.winner() == :cutter
   expect game.play(1) fails :game_over
 }
 
 test "a map that starts in pieces is already won by the cutter" {
-  expect Game.new(Plan { villages: 3, pairs: [(0, 1)] }.network(), :securer).winner() == :cutter
+  expect Game.new(Graph { villages: 3, pairs: [(0, 1)] }.network(), :securer).winner() == :cutter
 }
 
 test "neither side can play a link again, or one that isn't on the map" {
@@ -36,7 +36,7 @@ test "neither side can play a link again, or one that isn't on the map" {
 // Links 0, 3 and 4 all join the same two villages, and link 3 is written backward.
 fn spare_after(first: Side, moves: [Link]) -> Link? {
   pairs: List<model.Pair> = [(0, 1), (1, 2), (2, 0), (1, 0), (0, 1), (2, 3), (3, 0)]
-  var game = Game.new(Plan { villages: 4, pairs }.network(), first)
+  var game = Game.new(Graph { villages: 4, pairs }.network(), first)
   for link in moves { game.play(link) }
   game.spare()
 }
@@ -59,8 +59,8 @@ test "there's no spare if secured links join the villages, directly or through o
 }
 
 test "the spare agrees with the plain version at every turn" (seed: u64, first: Side) {
-  plan = model.random_plan(seed, 6, 256)
-  var rng = random.new(seed), game = Game.new(plan.network(), first)
+  graph = model.random_graph(seed, 6, 256)
+  var rng = random.new(seed), game = Game.new(graph.network(), first)
   var secured = List<Int>(), cut = List<Int>()
   while game.winner() is none {
     open = game.open().list()
@@ -68,6 +68,6 @@ test "the spare agrees with the plain version at every turn" (seed: u64, first: 
     is_cut = game.turn == :cutter
     if is_cut { cut.push(link) } else { secured.push(link) }
     game.play(link)
-    expect game.spare() == if is_cut { plan.spare(secured, cut) } else { none }
+    expect game.spare() == if is_cut { graph.spare(secured, cut) } else { none }
   }
 }

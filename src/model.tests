@@ -5,10 +5,12 @@ import ./masks { Links }
 import ./network { Ends, Network }
 
 pub type Pair = (Int, Int)
-pub data Plan { villages: Int, pairs: List<Pair> }
+
+// A map with no names, which has a pair of villages for each link.
+pub data Graph { villages: Int, pairs: List<Pair> }
 
 // Makes a map with 2 to `most_villages` villages and at most `most_links` links.
-pub fn random_plan(seed: u64, most_villages: Int, most_links: Int) -> Plan {
+pub fn random_graph(seed: u64, most_villages: Int, most_links: Int) -> Graph {
   var rng = random.new(seed)
   villages = 2 + rng.below(most_villages - 1)
 
@@ -19,16 +21,16 @@ pub fn random_plan(seed: u64, most_villages: Int, most_links: Int) -> Plan {
     (from, (from + 1 + rng.below(villages - 1)) % villages)
   })
 
-  Plan { villages, pairs }
+  Graph { villages, pairs }
 }
 
-pub fn Plan.network(self) -> Network {
+pub fn Graph.network(self) -> Network {
   var network = Network.new(@villages)
   for (from, to) in @pairs { network.add_link(Ends { from, to }) }
   network
 }
 
-pub fn Plan.pairs_of(self, links: Links) -> List<Pair> { links.map(link => @pairs[link]) }
+pub fn Graph.pairs_of(self, links: Links) -> List<Pair> { links.map(link => @pairs[link]) }
 
 // Labels each village with the lowest one that the pairs join it to.
 pub fn labels(villages: Int, pairs: [Pair]) -> List<Int> {
@@ -48,10 +50,10 @@ pub fn is_connected(villages: Int, pairs: [Pair]) -> Bool {
   labels(villages, pairs).all(label => label == 0)
 }
 
-pub fn Plan.piece_count(self) -> Int { Set.of(labels(@villages, @pairs)).size }
+pub fn Graph.piece_count(self) -> Int { Set.of(labels(@villages, @pairs)).size }
 
 // Returns the place of the spare for the last link in `cut`. The lists hold places in the pairs.
-pub fn Plan.spare(self, secured: [Int], cut: [Int]) -> Int? {
+pub fn Graph.spare(self, secured: [Int], cut: [Int]) -> Int? {
   (from, to) = @pairs[try cut.last()]
   joined = labels(@villages, secured.map(link => @pairs[link]))
   if joined[from] == joined[to] { return none }
@@ -66,16 +68,19 @@ pub fn Plan.spare(self, secured: [Int], cut: [Int]) -> Int? {
 // Tries every way to group the villages, and returns the most by which the links between groups
 // fall short of two for each group but one. By the theorem of Tutte and Nash-Williams, that's how
 // many links two spanning trees lack.
-pub fn Plan.shortfall(self) -> Int { worst_grouping(self, []) }
+pub fn Graph.shortfall(self) -> Int { worst_grouping(self, []) }
 
-fn worst_grouping(plan: Plan, group_of: List<Int>) -> Int {
+fn worst_grouping(graph: Graph, group_of: List<Int>) -> Int {
   group_count = (group_of.max() else -1) + 1
-  if group_of.size == plan.villages {
-    return 2 * (group_count - 1) - plan.pairs.count(((from, to)) => group_of[from] != group_of[to])
+  if group_of.size == graph.villages {
+    return 2 * (group_count - 1) - graph.pairs.count(((from, to)) => group_of[from] != group_of[to])
   }
 
   var worst = 0
-  for group in 0..=group_count { worst = max(worst, worst_grouping(plan, group_of + [group])) }
+  for group in 0..=group_count {
+    worst = max(worst, worst_grouping(graph, group_of + [group]))
+  }
+
   worst
 }
 
@@ -84,7 +89,7 @@ pub fn has_cycle(villages: Int, pairs: [Pair]) -> Bool {
 }
 
 // Makes a map of 64 villages from two spanning trees and some extra links, in a random order.
-pub fn largest_plan(seed: u64, extra_links: Int = 130) -> Plan {
+pub fn largest_graph(seed: u64, extra_links: Int = 130) -> Graph {
   var rng = random.new(seed), pairs = List<Pair>()
   for _ in 0..2 {
     var order = List.filled_by(64, village => village)
@@ -98,14 +103,14 @@ pub fn largest_plan(seed: u64, extra_links: Int = 130) -> Plan {
   }
 
   rng.shuffle(edit pairs)
-  Plan { villages: 64, pairs }
+  Graph { villages: 64, pairs }
 }
 
 // Decides the game by trying every line of play. A position is two words, whose bits are the links
 // that are secured and those that are cut.
-pub type Solver { plan: Plan, known: Map<(u64, u64, Bool), Bool> }
+pub type Solver { graph: Graph, known: Map<(u64, u64, Bool), Bool> }
 
-pub fn Solver.new(plan: Plan) -> Solver { Solver { plan, known: Map() } }
+pub fn Solver.new(graph: Graph) -> Solver { Solver { graph, known: Map() } }
 
 pub fn Solver.securer_wins(edit self, secured: u64, cut: u64, securer_moves: Bool) -> Bool {
   if @known.get((secured, cut, securer_moves)) is some(wins) { return wins }
@@ -117,7 +122,7 @@ pub fn Solver.securer_wins(edit self, secured: u64, cut: u64, securer_moves: Boo
 fn Solver.search(edit self, secured: u64, cut: u64, securer_moves: Bool) -> Bool {
   if @joins_all(secured) { return true }
   if not @joins_all(~cut) { return false }
-  for link in 0..@plan.pairs.size {
+  for link in 0..@graph.pairs.size {
     bit = u64(1) << link
     if (secured | cut) & bit != 0 { continue }
     if securer_moves and @securer_wins(secured | bit, cut, false) { return true }
@@ -129,25 +134,25 @@ fn Solver.search(edit self, secured: u64, cut: u64, securer_moves: Bool) -> Bool
 
 fn Solver.joins_all(self, links: u64) -> Bool {
   var pairs = List<Pair>()
-  for link, pair in @plan.pairs {
+  for link, pair in @graph.pairs {
     if (links >> link) & 1 == 1 { pairs.push(pair) }
   }
 
-  is_connected(@plan.villages, pairs)
+  is_connected(@graph.villages, pairs)
 }
 
 // Makes each map of this many villages that has at most `most_parallel` links between any two.
-pub fn every_plan(villages: Int, most_parallel: Int) -> List<Plan> {
-  var plans: List<Plan> = [Plan { villages, pairs: [] }]
+pub fn every_graph(villages: Int, most_parallel: Int) -> List<Graph> {
+  var graphs: List<Graph> = [Graph { villages, pairs: [] }]
   for to in 1..villages {
     for from in 0..to {
-      plans = plans.flat_map(plan => List.filled_by(most_parallel + 1, copies => {
-        Plan { villages, pairs: plan.pairs + List.filled(copies, (from, to)) }
+      graphs = graphs.flat_map(graph => List.filled_by(most_parallel + 1, copies => {
+        Graph { villages, pairs: graph.pairs + List.filled(copies, (from, to)) }
       }))
     }
   }
 
-  plans
+  graphs
 }
 
 // A line of ROUTES.
@@ -169,12 +174,12 @@ pub fn random_quotes(edit rng: random.Rng, villages: Int, count: Int) -> List<Qu
 pub data Choice { places: List<Int>, pieces: Int, shortfall: Int, cost: Int }
 
 // Returns every choice of the quotes, from the best to the worst.
-pub fn Plan.ranked_choices(self, quotes: [Quote]) -> List<Choice> {
+pub fn Graph.ranked_choices(self, quotes: [Quote]) -> List<Choice> {
   var subsets: List<List<Int>> = [[]]
   for place in 0..quotes.size { subsets += subsets.map(subset => subset + [place]) }
 
   choices = subsets.map(places => {
-    built = Plan { ..self, pairs: @pairs + places.map(place => quotes[place].pair) }
+    built = Graph { ..self, pairs: @pairs + places.map(place => quotes[place].pair) }
     cost = places.sum(place => quotes[place].cost)
     Choice { places, pieces: built.piece_count(), shortfall: built.shortfall(), cost }
   })

@@ -1,16 +1,16 @@
 // Reads what the program prints, and checks it as a volunteer with a pencil would. It knows only
 // the map that was entered and the moves that were announced, and calls none of the program's
 // logic.
-import ./model { Pair, Plan }
+import ./model { Graph, Pair }
 import ./village_map { Draft, VillageMap }
 
 // Links have the numbers that players see, which start at 1.
-pub data Position { plan: Plan, secured: List<Int> = [], cut: List<Int> = [] }
+pub data Position { graph: Graph, secured: List<Int> = [], cut: List<Int> = [] }
 
 // The villages are listed backward first, so that the program numbers them differently.
-pub fn map_text(plan: Plan) -> Text {
-  villages = List.filled_by(plan.villages, village => "v{village} -").reversed()
-  (villages + plan.pairs.map(pair => pair_text(pair))).join("\n")
+pub fn map_text(graph: Graph) -> Text {
+  villages = List.filled_by(graph.villages, village => "v{village} -").reversed()
+  (villages + graph.pairs.map(pair => pair_text(pair))).join("\n")
 }
 
 pub fn enter(text: Str) -> VillageMap {
@@ -32,18 +32,18 @@ pub fn paragraphs(text: Str) -> List<Str> { text.split_text("\n\n").map(part => 
 
 pub fn Position.open(self) -> List<Int> {
   List
-    .filled_by(@plan.pairs.size, i => i + 1)
+    .filled_by(@graph.pairs.size, i => i + 1)
     .filter(link => not @secured.has(link) and not @cut.has(link))
 }
 
 // Returns the spare for the last link that was cut.
 pub fn Position.spare(self) -> Int? {
-  @plan.spare(@secured.map(link => link - 1), @cut.map(link => link - 1)).map(place => place + 1)
+  @graph.spare(@secured.map(link => link - 1), @cut.map(link => link - 1)).map(place => place + 1)
 }
 
 // Labels each village with its piece, given these links and the secured ones.
 pub fn Position.labels(self, links: [Int]) -> List<Int> {
-  model.labels(@plan.villages, (@secured + links).map(link => @plan.pairs[link - 1]))
+  model.labels(@graph.villages, (@secured + links).map(link => @graph.pairs[link - 1]))
 }
 
 pub fn Position.piece_count(self, links: [Int]) -> Int { Set.of(@labels(links)).size }
@@ -58,7 +58,7 @@ fn section(text: Str, title: Str) -> List<Str> {
 pub fn Position.links_under(self, title: Str, text: Str) -> List<Int> {
   section(text, title).map(line => {
     link = number(line[..5])
-    expect line[5..] == "  {pair_text(@plan.pairs[link - 1])}"
+    expect line[5..] == "  {pair_text(@graph.pairs[link - 1])}"
     link
   })
 }
@@ -69,8 +69,8 @@ pub fn Position.groups_in(self, text: Str) -> List<Int> {
     line => line.trim().trim_prefix("(").trim_suffix(")").split(',').map(name => village(name))
   )
   expect groups.flat_map(group => copy group).sorted()
-    == List.filled_by(@plan.villages, each => each)
-  List.filled_by(@plan.villages, each => groups.find_where(group => group.has(each)) else never)
+    == List.filled_by(@graph.villages, each => each)
+  List.filled_by(@graph.villages, each => groups.find_where(group => group.has(each)) else never)
 }
 
 // Checks the trees or the bottleneck, and returns whether they show a win for the securer.
@@ -100,7 +100,7 @@ fn Position.expect_two_trees(self, text: Str) {
 fn Position.checked_shortfall(self, text: Str) -> Int {
   group_of = @groups_in(text)
   crossing = (@secured + @open()).filter(
-    link => group_of[@plan.pairs[link - 1].0] != group_of[@plan.pairs[link - 1].1]
+    link => group_of[@graph.pairs[link - 1].0] != group_of[@graph.pairs[link - 1].1]
   )
   expect not crossing.any(link => @secured.has(link))
   expect @links_under("Links between the groups", text) == crossing
@@ -142,7 +142,7 @@ pub fn Position.follow(edit self, text: Str) -> List<Text> {
 
     link = number(what.cut(' ').0)
     expect @winner() is none and @open().has(link)
-    expect what == "{link} ({pair_text(@plan.pairs[link - 1])})."
+    expect what == "{link} ({pair_text(@graph.pairs[link - 1])})."
     if verb.starts_with("cut") { @cut.push(link) } else { @secured.push(link) }
     verbs.push(verb)
   }
@@ -177,7 +177,7 @@ pub fn Position.expect_drawing(self, text: Str) {
   }
 
   var expected = List<(Int, Int, Text)>()
-  for index, (from, to) in @plan.pairs {
+  for index, (from, to) in @graph.pairs {
     link = index + 1
     mark = if @secured.has(link) { "●" } else if @cut.has(link) { "×" } else { "○" }
     expected.append([(link, from, mark), (link, to, mark)])
@@ -198,7 +198,7 @@ pub fn Position.expect_ending(self, text: Str) {
   stranded =
     names.replace(",", " ").words().filter(word => word.starts_with("v")).map(name => village(name))
   labels = @labels(@open())
-  in_order = List.filled_by(@plan.villages, each => each).reversed()
+  in_order = List.filled_by(@graph.villages, each => each).reversed()
   largest = labels.max_by(
     label => (
       labels.count(each => each == label),

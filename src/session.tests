@@ -1,5 +1,5 @@
 import random
-import ./model { Plan }
+import ./model { Graph }
 import ./printed { Position, unwrapped }
 import ./village_map { Draft }
 
@@ -96,16 +96,16 @@ test "nothing that's typed can make it panic, or undo a move" (lines: List<Text>
 }
 
 test "a player who follows the hints wins a won game" (seed: u64, player: Side, first: Side) {
-  plan = model.random_plan(seed, 8, 256)
-  lines = List.filled_by(plan.villages, village => "v{village} -")
-    + plan.pairs.map(((from, to)) => "v{from} - v{to}")
+  graph = model.random_graph(seed, 8, 256)
+  lines = List.filled_by(graph.villages, village => "v{village} -")
+    + graph.pairs.map(((from, to)) => "v{from} - v{to}")
   var (session, shown) = start(lines.join("\n"), player, first)
   while session.prompt() is not none {
     hint = session.answer("hint")
     shown = session.answer(hint.trim_prefix("Try link ").cut(' ').0)
   }
 
-  securer_wins = plan.shortfall() <= (if first == :securer { 1 } else { 0 })
+  securer_wins = graph.shortfall() <= (if first == :securer { 1 } else { 0 })
   has_won = shown.replace("\n", " ").contains("You win!")
   expect has_won == (securer_wins == (player == :securer))
   expect has_won or shown.contains("No play could have won that game.")
@@ -164,9 +164,9 @@ fn securer_wins(edit solver: model.Solver, position: Position, turn: Side) -> Bo
 fn word_of(numbers: [Int]) -> u64 { numbers.sum(number => u64(1) << (number - 1)) }
 
 test "each spare is secured and named, unless that would lose a won game" (seed: u64, first: Side) {
-  plan = model.random_plan(seed, 5, 10)
-  var (session, opening) = start(printed.map_text(plan), :cutter, first)
-  var rng = random.new(seed), solver = model.Solver.new(plan), position = Position { plan }
+  graph = model.random_graph(seed, 5, 10)
+  var (session, opening) = start(printed.map_text(graph), :cutter, first)
+  var rng = random.new(seed), solver = model.Solver.new(graph), position = Position { graph }
   _ = position.follow(opening)
   expect not opening.contains("spare")
   while session.prompt() is not none {
@@ -185,7 +185,7 @@ test "each spare is secured and named, unless that would lose a won game" (seed:
         and not securer_wins(edit solver, after_spare, :cutter) {
       expect not shown.contains("spare") and securer_wins(edit solver, position, :cutter)
     } else {
-      name = "link {spare} ({printed.pair_text(plan.pairs[spare - 1])})"
+      name = "link {spare} ({printed.pair_text(graph.pairs[spare - 1])})"
       expect shown.contains("The computer secures {name}.\n  {spare_reason}\n\n")
     }
   }
@@ -236,7 +236,7 @@ test "why shows the bottleneck that a cut has made" {
 // Types a number or two villages, which often can't be played, or else what the hint says. Returns
 // the line, and the link that it should play.
 fn choose_line(edit rng: random.Rng, position: Position, hinted: Int) -> (Text, Int?) {
-  pairs = position.plan.pairs
+  pairs = position.graph.pairs
   number = if rng.below(2) == 0 { hinted } else { rng.below(pairs.size + 2) }
   if not (1 <= number <= pairs.size) or rng.below(3) > 0 {
     return ("{number}", if position.open().has(number) { number } else { none })
@@ -259,9 +259,9 @@ fn checked_outlook(edit session: Session, position: Position, player: Side) -> B
 }
 
 // Plays a whole game by reading only what's printed, and checks all of that on the way.
-fn expect_honest_game(plan: Plan, seed: u64, player: Side, first: Side) {
-  var (session, shown) = start(printed.map_text(plan), player, first)
-  var rng = random.new(seed), position = Position { plan }, slip: (Int, Int)? = none
+fn expect_honest_game(graph: Graph, seed: u64, player: Side, first: Side) {
+  var (session, shown) = start(printed.map_text(graph), player, first)
+  var rng = random.new(seed), position = Position { graph }, slip: (Int, Int)? = none
   is_on = position.winner() is none
   expect position.follow(shown).size == Int(is_on and first != player)
   var could_win = unwrapped(shown).contains("you can win")
@@ -317,25 +317,25 @@ fn expect_honest_game(plan: Plan, seed: u64, player: Side, first: Side) {
 }
 
 test "all that's printed during a game is true of the moves that were announced" (seed: u64) {
-  plan = model.random_plan(seed, 10, 256)
+  graph = model.random_graph(seed, 10, 256)
   for player in Side.all {
-    for first in Side.all { expect_honest_game(plan, seed, player, first) }
+    for first in Side.all { expect_honest_game(graph, seed, player, first) }
   }
 }
 
 test "it's true on the largest map too" {
   set_time_limit(120s)
-  expect_honest_game(model.largest_plan(1), 1, each(Side.all), :cutter)
+  expect_honest_game(model.largest_graph(1), 1, each(Side.all), :cutter)
 }
 
 test "watch announces a whole legal game, which the side that check names wins" (
   seed: u64,
   first: Side,
 ) {
-  plan = model.random_plan(seed, 24, 256)
-  map = printed.enter(printed.map_text(plan))
+  graph = model.random_graph(seed, 24, 256)
+  map = printed.enter(printed.map_text(graph))
   text = watch(map, first)
-  var position = Position { plan }
+  var position = Position { graph }
   for turn, verb in position.follow(text) {
     expect verb == "{(if turn % 2 == 0 { first } else { first.other() }).verb}s"
   }
@@ -348,9 +348,9 @@ test "watch announces a whole legal game, which the side that check names wins" 
 }
 
 test "watch secures every spare, and says so when that's a new reason" (seed: u64, first: Side) {
-  plan = model.random_plan(seed, 10, 256)
-  lines = watch(printed.enter(printed.map_text(plan)), first).lines().map(line => "{line}")
-  var position = Position { plan }, was_spare = false
+  graph = model.random_graph(seed, 10, 256)
+  lines = watch(printed.enter(printed.map_text(graph)), first).lines().map(line => "{line}")
+  var position = Position { graph }, was_spare = false
   for at, line in lines {
     spare = position.spare()
     verbs = position.follow(line)
@@ -366,9 +366,9 @@ test "watch secures every spare, and says so when that's a new reason" (seed: u6
 }
 
 test "a map in any number of pieces is told all that's cut off" (seed: u64, player: Side) {
-  var rng = random.new(seed), plan = model.random_plan(seed, 64, 256)
-  plan.pairs.truncate(rng.below(plan.villages - 1))
-  text = printed.map_text(plan)
-  Position { plan }.expect_ending(watch(printed.enter(text), :cutter))
-  Position { plan }.expect_ending(start(text, player, :cutter).1)
+  var rng = random.new(seed), graph = model.random_graph(seed, 64, 256)
+  graph.pairs.truncate(rng.below(graph.villages - 1))
+  text = printed.map_text(graph)
+  Position { graph }.expect_ending(watch(printed.enter(text), :cutter))
+  Position { graph }.expect_ending(start(text, player, :cutter).1)
 }

@@ -1,5 +1,5 @@
 import ./masks
-import ./model { Plan, Solver }
+import ./model { Graph, Solver }
 
 fn word_of(links: Links) -> u64 { links.map(link => u64(1) << link).sum() }
 
@@ -11,10 +11,10 @@ fn expect_right_favorite(verdict: Verdict, edit solver: Solver) {
 
 test "on every small map, the favorite is who wins when every line is tried" {
   set_time_limit(120s)
-  for plan in model.every_plan(3, 3) + model.every_plan(4, 2) + model.every_plan(5, 1) {
-    var solver = Solver.new(plan)
+  for graph in model.every_graph(3, 3) + model.every_graph(4, 2) + model.every_graph(5, 1) {
+    var solver = Solver.new(graph)
     for first in Side.all {
-      expect_right_favorite(Verdict.of(Game.new(plan.network(), first)), edit solver)
+      expect_right_favorite(Verdict.of(Game.new(graph.network(), first)), edit solver)
     }
   }
 }
@@ -23,22 +23,24 @@ test "on every small map, the favorite is who wins when every line is tried" {
 test "the favorite is right on close maps of 6 and 7 villages too" {
   set_time_limit(120s)
   villages = each(6, 7)
-  plans = List
-    .filled_by(400, seed => model.random_plan(u64(seed), villages, masks.max_links))
-    .filter(plan => plan.villages == villages and -2 <= plan.pairs.size - 2 * (villages - 1) <= 0)
+  graphs = List
+    .filled_by(400, seed => model.random_graph(u64(seed), villages, masks.max_links))
+    .filter(
+      graph => graph.villages == villages and -2 <= graph.pairs.size - 2 * (villages - 1) <= 0
+    )
     .first_items(6)
-  expect plans.size == 6
-  for plan in plans {
-    var solver = Solver.new(plan)
+  expect graphs.size == 6
+  for graph in graphs {
+    var solver = Solver.new(graph)
     for first in Side.all {
-      expect_right_favorite(Verdict.of(Game.new(plan.network(), first)), edit solver)
+      expect_right_favorite(Verdict.of(Game.new(graph.network(), first)), edit solver)
     }
   }
 }
 
 test "the favorite is right all through a random game" (seed: u64, first: Side, picks: [u8; 9]) {
-  plan = model.random_plan(seed, 5, 9)
-  var solver = Solver.new(plan), verdict = Verdict.of(Game.new(plan.network(), first))
+  graph = model.random_graph(seed, 5, 9)
+  var solver = Solver.new(graph), verdict = Verdict.of(Game.new(graph.network(), first))
   for pick in picks {
     if verdict.game.winner() is not none { break }
     open = verdict.game.open().list()
@@ -50,7 +52,7 @@ test "the favorite is right all through a random game" (seed: u64, first: Side, 
 // A square with both diagonals, and a second link between villages 0 and 1.
 fn square(first: Side) -> Game {
   pairs: List<model.Pair> = [(0, 1), (1, 2), (2, 3), (3, 0), (0, 2), (1, 3), (0, 1)]
-  Game.new(Plan { villages: 4, pairs }.network(), first)
+  Game.new(Graph { villages: 4, pairs }.network(), first)
 }
 
 fn links_of(members: [Link]) -> Links {
@@ -79,19 +81,19 @@ test "the check refuses trees that share a link, miss a village, have a cycle or
 }
 
 test "the check refuses groups that miscount, overlap, leave a village out or are empty" {
-  game = Game.new(Plan { villages: 3, pairs: [(0, 1), (0, 1), (1, 2)] }.network(), :cutter)
+  game = Game.new(Graph { villages: 3, pairs: [(0, 1), (0, 1), (1, 2)] }.network(), :cutter)
   expect is_bottleneck(game, groups_of([[0, 1], [2]]), 1)
   expect not is_bottleneck(game, groups_of([[0, 1], [2]]), 2)
   expect not is_bottleneck(game, groups_of([[0, 1], [1, 2]]), 2)
   expect not is_bottleneck(game, groups_of([[0, 1], [2], []]), 3)
   expect not is_bottleneck(game, groups_of([[0, 1], [2, 3]]), 1)
 
-  unlinked = Game.new(Plan { villages: 3, pairs: [(0, 1), (0, 1)] }.network(), :cutter)
+  unlinked = Game.new(Graph { villages: 3, pairs: [(0, 1), (0, 1)] }.network(), :cutter)
   expect not is_bottleneck(unlinked, groups_of([[0, 1]]), 0)
 }
 
 test "the check refuses groups that a secured link joins" {
-  var game = Game.new(Plan { villages: 3, pairs: [(0, 1), (0, 1), (1, 2)] }.network(), :securer)
+  var game = Game.new(Graph { villages: 3, pairs: [(0, 1), (0, 1), (1, 2)] }.network(), :securer)
   game.play(2)
   expect not is_bottleneck(game, groups_of([[0, 1], [2]]), each(1, 2))
 }

@@ -84,7 +84,7 @@ test "the limits are exact" {
 }
 
 test "any map that's written out reads back the same" (seed: u64) {
-  links = model.random_plan(seed, 20, max_links).pairs.map(((from, to)) => "v {from}/v {to}")
+  links = model.random_graph(seed, 20, max_links).pairs.map(((from, to)) => "v {from}/v {to}")
   if links.is_empty() { return }
   expect links_in(read(links.join("\n").replace("/", " - "))) == links
 }

@@ -186,9 +186,9 @@ test "ß matches ss, and two spaces match one, but a space can't be left out" wi
 
 test "maps and named moves that look the same give the same game" (seed: u64) with scenarios {
   var rng = random.new(seed)
-  plan = model.random_plan(seed, 6, 256)
-  map = "# A comment - not a link\n \n  {printed.map_text(plan)} \n".replace("v", "Old v")
-  moves = plan.pairs.map(pair => "{printed.pair_text(pair)}\n").join("").replace("v", "old v")
+  graph = model.random_graph(seed, 6, 256)
+  map = "# A comment - not a link\n \n  {printed.map_text(graph)} \n".replace("v", "Old v")
+  moves = graph.pairs.map(pair => "{printed.pair_text(pair)}\n").join("").replace("v", "old v")
   pasted_map = with_invisibles(edit rng, map)
   pasted_moves = with_invisibles(edit rng, moves)
   with_program(() => {

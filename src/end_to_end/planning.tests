@@ -287,16 +287,16 @@ const awkward_names: List<Text> = [
 ]
 
 test "the printed map reads back as the one that was planned" (seed: u64) with scenarios {
-  var rng = random.new(seed), plan = model.random_plan(seed, awkward_names.size, 256)
-  plan.pairs.truncate(rng.below(plan.pairs.size + 1))
+  var rng = random.new(seed), graph = model.random_graph(seed, awkward_names.size, 256)
+  graph.pairs.truncate(rng.below(graph.pairs.size + 1))
   var names = copy awkward_names
   rng.shuffle(edit names)
 
-  var lines = names[..plan.villages].map(name => "{name} -")
-    + plan.pairs.map(((from, to)) => "{names[from]} - {names[to]}")
+  var lines = names[..graph.villages].map(name => "{name} -")
+    + graph.pairs.map(((from, to)) => "{names[from]} - {names[to]}")
   rng.shuffle(edit lines)
   map = with_invisibles(edit rng, "# The map\n" + lines.join("\n"))
-  routes = model.random_quotes(edit rng, plan.villages, rng.below(20))
+  routes = model.random_quotes(edit rng, graph.villages, rng.below(20))
     .map(quote => "{names[quote.pair.0]} - {names[quote.pair.1]}: {quote.cost}\n")
     .join("")
   budget = pick(edit rng, ["", "--budget {rng.below(20)}"])
@@ -329,15 +329,15 @@ test "planning in stages warns of the route that's already built" with scenarios
 }
 
 test "a plan warns of just the routes that double a link of the map" (seed: u64) with scenarios {
-  var rng = random.new(seed), plan = model.random_plan(seed, 8, 256)
-  plan.pairs.truncate(rng.below(plan.pairs.size + 1))
-  map = printed.map_text(plan)
-  routes = model.random_quotes(edit rng, plan.villages, rng.below(30))
+  var rng = random.new(seed), graph = model.random_graph(seed, 8, 256)
+  graph.pairs.truncate(rng.below(graph.pairs.size + 1))
+  map = printed.map_text(graph)
+  routes = model.random_quotes(edit rng, graph.villages, rng.below(30))
     .map(quote => "{printed.pair_text(quote.pair).upper_ascii()}: {quote.cost}\n")
     .join("")
   budget = pick(edit rng, ["", "--budget {rng.below(20)}"])
-  linked = plan.pairs.map(pair => printed.pair_text(pair))
-    + plan.pairs.map(((from, to)) => printed.pair_text((to, from)))
+  linked = graph.pairs.map(pair => printed.pair_text(pair))
+    + graph.pairs.map(((from, to)) => printed.pair_text((to, from)))
   with_program(() => {
     answer = run_plan(map, routes, budget)
     var warnings = ""

@@ -14,10 +14,10 @@ const commands: List<Text> = ["check", "suggest", "show", "watch", "play"]
 const odd_endings: List<Text> = ["\r", "\u{b}", "\u{c}", "\u{85}", "\u{2028}", "\u{2029}"]
 
 test "any map is drawn as it was entered, from a file or a pipe" (seed: u64) with scenarios {
-  plan = model.random_plan(seed, 64, 256)
-  text = printed.map_text(plan).replace("\n", "\r\n\n# A comment - not a link\n")
+  graph = model.random_graph(seed, 64, 256)
+  text = printed.map_text(graph).replace("\n", "\r\n\n# A comment - not a link\n")
   with_program(() => {
-    position = printed.Position { plan }
+    position = printed.Position { graph }
     position.expect_drawing(run_on_file("show", text).stdout)
     position.expect_drawing(run_command("show", input: "{text}\nDone\n# v0 - v1\n").stdout)
   })
@@ -33,9 +33,9 @@ test "two files that each start with a byte-order mark can be joined into one ma
 
 test "however a line ends, the map is read whole or else refused" (seed: u64) with scenarios {
   var rng = random.new(seed)
-  plan = model.random_plan(seed, 6, 256)
+  graph = model.random_graph(seed, 6, 256)
   var lines = List<Text>()
-  for line in printed.map_text(plan).lines() {
+  for line in printed.map_text(graph).lines() {
     lines.append([["", " ", "# A comment", " #"][rng.below(4)], "{line}"])
   }
 
@@ -47,7 +47,7 @@ test "however a line ends, the map is read whole or else refused" (seed: u64) wi
   }
 
   with_program(() => {
-    whole = run_command("show", input: printed.map_text(plan))
+    whole = run_command("show", input: printed.map_text(graph))
     for result in [run_on_file("show", text), run_command("show", input: text)] {
       expect result == whole
         or (result.exit_code == 1 and result.stderr.starts_with("village: line {odd_at + 1}: "))
