@@ -2,7 +2,6 @@
 // the map that was entered and the moves that were announced, and calls none of the program's
 // logic.
 import ./model { Graph, Pair }
-import ./village_map { Draft, VillageMap }
 
 // Links have the numbers that players see, which start at 1.
 pub data Position { graph: Graph, secured: List<Int> = [], cut: List<Int> = [] }
@@ -11,12 +10,6 @@ pub data Position { graph: Graph, secured: List<Int> = [], cut: List<Int> = [] }
 pub fn map_text(graph: Graph) -> Text {
   villages = List.filled_by(graph.villages, village => "v{village} -").reversed()
   (villages + graph.pairs.map(pair => pair_text(pair))).join("\n")
-}
-
-pub fn enter(text: Str) -> VillageMap {
-  var draft = Draft.new()
-  for line in text.lines() { draft.add_line(line) }
-  draft.finish()
 }
 
 pub fn pair_text(pair: Pair) -> Text { "v{pair.0} - v{pair.1}" }

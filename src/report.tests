@@ -1,6 +1,7 @@
 import random
 import ./model { Graph, Pair }
-import ./printed { Position, enter, map_text, unwrapped }
+import ./printed { Position, map_text, unwrapped }
+import ./village_map { enter }
 
 // Returns whether the securer wins when the cutter moves first, and when the securer does.
 fn checked_winners(graph: Graph) -> (Bool, Bool) {

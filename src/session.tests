@@ -1,16 +1,14 @@
 import random
 import ./model { Graph }
 import ./printed { Position, unwrapped }
-import ./village_map { Draft }
+import ./village_map { enter }
 
 // Whoever moves first wins on this map.
 const triangle = "Ash - Birch - Upper Mill - Ash"
 const spare_reason = "It's the spare for the link that was just cut."
 
 fn start(map: Str, player: Side, first: Side) -> (Session, Text) {
-  var draft = Draft.new()
-  for line in map.lines() { draft.add_line(line) }
-  Session.start(draft.finish(), player, first)
+  Session.start(enter(map), player, first)
 }
 
 test "the securer can win, by number or by name" {
@@ -333,7 +331,7 @@ test "watch announces a whole legal game, which the side that check names wins" 
   first: Side,
 ) {
   graph = model.random_graph(seed, 24, 256)
-  map = printed.enter(printed.map_text(graph))
+  map = enter(printed.map_text(graph))
   text = watch(map, first)
   var position = Position { graph }
   for turn, verb in position.follow(text) {
@@ -349,7 +347,7 @@ test "watch announces a whole legal game, which the side that check names wins" 
 
 test "watch secures every spare, and says so when that's a new reason" (seed: u64, first: Side) {
   graph = model.random_graph(seed, 10, 256)
-  lines = watch(printed.enter(printed.map_text(graph)), first).lines().map(line => "{line}")
+  lines = watch(enter(printed.map_text(graph)), first).lines().map(line => "{line}")
   var position = Position { graph }, was_spare = false
   for at, line in lines {
     spare = position.spare()
@@ -369,6 +367,6 @@ test "a map in any number of pieces is told all that's cut off" (seed: u64, play
   var rng = random.new(seed), graph = model.random_graph(seed, 64, 256)
   graph.pairs.truncate(rng.below(graph.villages - 1))
   text = printed.map_text(graph)
-  Position { graph }.expect_ending(watch(printed.enter(text), :cutter))
+  Position { graph }.expect_ending(watch(enter(text), :cutter))
   Position { graph }.expect_ending(start(text, player, :cutter).1)
 }

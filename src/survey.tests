@@ -1,7 +1,7 @@
-import ./printed
+import ./village_map { enter }
 
 fn read(text: Str) -> Survey {
-  var survey = Survey.new(printed.enter("Ash - Upper Mill - Mast: North\nÉvora -"))
+  var survey = Survey.new(enter("Ash - Upper Mill - Mast: North\nÉvora -"))
   for line in text.lines() { survey.add_line(line) }
   survey
 }
