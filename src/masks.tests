@@ -1,4 +1,4 @@
-fn links_of(members: [Link]) -> Links {
+pub fn links_of(members: [Link]) -> Links {
   var links = Links.empty()
   for link in members { links.add(link) }
   links

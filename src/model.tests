@@ -9,6 +9,12 @@ pub type Pair = (Int, Int)
 // A map with no names, which has a pair of villages for each link.
 pub data Graph { villages: Int, pairs: List<Pair> }
 
+// Picks two different villages.
+fn random_pair(edit rng: random.Rng, villages: Int) -> Pair {
+  from = rng.below(villages)
+  (from, (from + 1 + rng.below(villages - 1)) % villages)
+}
+
 // Makes a map with 2 to `most_villages` villages and at most `most_links` links.
 pub fn random_graph(seed: u64, most_villages: Int, most_links: Int) -> Graph {
   var rng = random.new(seed)
@@ -16,13 +22,11 @@ pub fn random_graph(seed: u64, most_villages: Int, most_links: Int) -> Graph {
 
   // About two links for each village is where the winner is in doubt.
   link_count = min(villages + rng.below(2 * villages) - 2, most_links)
-  pairs = List.filled_by(link_count, _ => {
-    from = rng.below(villages)
-    (from, (from + 1 + rng.below(villages - 1)) % villages)
-  })
-
+  pairs = List.filled_by(link_count, _ => random_pair(edit rng, villages))
   Graph { villages, pairs }
 }
+
+pub fn Graph.with_pairs(self, extra: [Pair]) -> Graph { Graph { ..self, pairs: @pairs + extra } }
 
 pub fn Graph.network(self) -> Network {
   var network = Network.new(@villages)
@@ -97,11 +101,7 @@ pub fn largest_graph(seed: u64, extra_links: Int = 130) -> Graph {
     for i in 1..64 { pairs.push((order[rng.below(i)], order[i])) }
   }
 
-  for _ in 0..extra_links {
-    from = rng.below(64)
-    pairs.push((from, (from + 1 + rng.below(63)) % 64))
-  }
-
+  for _ in 0..extra_links { pairs.push(random_pair(edit rng, 64)) }
   rng.shuffle(edit pairs)
   Graph { villages: 64, pairs }
 }
@@ -162,11 +162,7 @@ pub data Quote { pair: Pair, cost: Int }
 pub fn random_quotes(edit rng: random.Rng, villages: Int, count: Int) -> List<Quote> {
   cost_limit = [1, 3, 10, 1_000_000_000][rng.below(4)]
   List.filled_by(count, _ => {
-    from = rng.below(villages)
-    Quote {
-      pair: (from, (from + 1 + rng.below(villages - 1)) % villages),
-      cost: rng.below(cost_limit),
-    }
+    Quote { pair: random_pair(edit rng, villages), cost: rng.below(cost_limit) }
   })
 }
 
@@ -179,7 +175,7 @@ pub fn Graph.ranked_choices(self, quotes: [Quote]) -> List<Choice> {
   for place in 0..quotes.size { subsets += subsets.map(subset => subset + [place]) }
 
   choices = subsets.map(places => {
-    built = Graph { ..self, pairs: @pairs + places.map(place => quotes[place].pair) }
+    built = @with_pairs(places.map(place => quotes[place].pair))
     cost = places.sum(place => quotes[place].cost)
     Choice { places, pieces: built.piece_count(), shortfall: built.shortfall(), cost }
   })

@@ -48,10 +48,6 @@ fn suggested_pairs(text: Str) -> List<Pair> {
   pairs
 }
 
-fn with_pairs(graph: Graph, extra: [Pair]) -> Graph {
-  Graph { ..graph, pairs: graph.pairs + extra }
-}
-
 test "all that suggest prints comes true when it's added to the map" (seed: u64) {
   graph = model.random_graph(seed, 16, max_links)
   text = suggest(enter(map_text(graph)))
@@ -59,7 +55,7 @@ test "all that suggest prints comes true when it's added to the map" (seed: u64)
   if text.contains("no new link is needed") { return }
 
   added = suggested_pairs(text)
-  expect checked_winners(with_pairs(graph, added)) == (true, true)
+  expect checked_winners(graph.with_pairs(added)) == (true, true)
   expect not text.contains("to make room")
 
   // The printed groups show that no fewer would do.
@@ -69,13 +65,13 @@ test "all that suggest prints comes true when it's added to the map" (seed: u64)
 
   var rng = random.new(seed), all_but_one = copy added
   _ = all_but_one.remove(rng.below(added.size))
-  expect checked_winners(with_pairs(graph, all_but_one)) == (false, true)
+  expect checked_winners(graph.with_pairs(all_but_one)) == (false, true)
   expect added.size == 1 or unwrapped(text).contains("With any {added.size - 1} of them")
 
   // Any other link between two of the groups is as good a start.
   from = rng.below(graph.villages)
   others = List.filled_by(graph.villages, to => to).filter(to => group_of[to] != group_of[from])
-  started = enter(map_text(with_pairs(graph, [(from, others[rng.below(others.size)])])))
+  started = enter(map_text(graph.with_pairs([(from, others[rng.below(others.size)])])))
   expect advice.new_links(started.network).size == added.size - 1
 }
 
@@ -94,5 +90,5 @@ test "on a full map, any of the links that aren't needed can make room" (seed: u
   var unneeded = Position { graph }.links_under("Links that aren't needed", text)
   rng.shuffle(edit unneeded)
   for link in unneeded[..excess].sorted().reversed() { _ = graph.pairs.remove(link - 1) }
-  expect checked_winners(with_pairs(graph, added)) == (true, true)
+  expect checked_winners(graph.with_pairs(added)) == (true, true)
 }

@@ -1,4 +1,4 @@
-import ./masks
+import ./masks { links_of }
 import ./model { Graph, Solver }
 
 fn word_of(links: Links) -> u64 { links.map(link => u64(1) << link).sum() }
@@ -53,12 +53,6 @@ test "the favorite is right all through a random game" (seed: u64, first: Side, 
 fn square(first: Side) -> Game {
   pairs: List<model.Pair> = [(0, 1), (1, 2), (2, 3), (3, 0), (0, 2), (1, 3), (0, 1)]
   Game.new(Graph { villages: 4, pairs }.network(), first)
-}
-
-fn links_of(members: [Link]) -> Links {
-  var links = Links.empty()
-  for link in members { links.add(link) }
-  links
 }
 
 fn groups_of(members: [List<masks.Village>]) -> List<Villages> {
