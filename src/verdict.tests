@@ -63,7 +63,7 @@ fn groups_of(members: [List<masks.Village>]) -> List<Villages> {
   })
 }
 
-test "the check refuses trees that share a link, miss a village, have a cycle or use a cut link" {
+test "trees aren't evidence if they share a link, miss a village, have a cycle or use a cut link" {
   var game = square(:cutter)
   good = links_of([0, 1, 2])
   expect are_two_trees(game, [good, links_of([3, 4, 5])])
@@ -74,7 +74,7 @@ test "the check refuses trees that share a link, miss a village, have a cycle or
   expect not are_two_trees(game, [good, links_of([3, 4, 5])])
 }
 
-test "the check refuses groups that miscount, overlap, leave a village out or are empty" {
+test "groups aren't evidence if they miscount, overlap, leave a village out or are empty" {
   game = Game.new(Graph { villages: 3, pairs: [(0, 1), (0, 1), (1, 2)] }.network(), :cutter)
   expect is_bottleneck(game, groups_of([[0, 1], [2]]), 1)
   expect not is_bottleneck(game, groups_of([[0, 1], [2]]), 2)
@@ -86,7 +86,7 @@ test "the check refuses groups that miscount, overlap, leave a village out or ar
   expect not is_bottleneck(unlinked, groups_of([[0, 1]]), 0)
 }
 
-test "the check refuses groups that a secured link joins" {
+test "groups aren't evidence if a secured link joins them" {
   var game = Game.new(Graph { villages: 3, pairs: [(0, 1), (0, 1), (1, 2)] }.network(), :securer)
   game.play(2)
   expect not is_bottleneck(game, groups_of([[0, 1], [2]]), each(1, 2))
