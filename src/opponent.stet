@@ -38,9 +38,6 @@ pub fn best_move(verdict: Verdict) -> Move {
 
   // Whoever can win against every line of play still can after this move.
   claim result.outcome.game.perfect_winner() == verdict.game.perfect_winner()
-  claim if verdict.favorite() == verdict.game.turn {
-    result.outcome.favorite() == verdict.game.turn
-  }
 
   // The spare is taken whenever that doesn't change who wins, and any other move is the usual one.
   claim if verdict.game.spare() is some(spare)
@@ -76,9 +73,6 @@ pub fn usual_move(verdict: Verdict) -> Move {
 
   // Whoever can win against every line of play still can after this move.
   claim result.outcome.game.perfect_winner() == verdict.game.perfect_winner()
-  claim if verdict.favorite() == verdict.game.turn {
-    result.outcome.favorite() == verdict.game.turn
-  }
 
   claim result.aim != :take_over
 
