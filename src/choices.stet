@@ -93,14 +93,7 @@ pub proof fn each_route_helps_once(
   } by {
     groupings.no_grouping_lacks_more(villages, links_with(network, choice), trees, groups)
     count_is_covered(choice, other, route => crosses(route.ends, groups))
-    crossing_adds_up(network, choice, groups)
-    prove choice.count(route => crosses(route.ends, groups) and not other.has(route)) <= extra
   }
-}
-
-proof fn crossing_adds_up(network: Network, choice: [Route], groups: [Villages]) {
-  claim crossing(links_with(network, choice), groups)
-    == crossing(network.ends, groups) + choice.count(route => crosses(route.ends, groups))
 }
 
 pub proof fn order_beats_nothing(
@@ -139,14 +132,7 @@ pub proof fn line_order_is_a_choice(network: Network, routes: [Route], picked: [
   claim is_choice(choice, routes) and is_permutation(choice, picked)
   claim price(choice) == price(picked)
 
-  prove every route in choice + picked { choice.count_of(route) == picked.count_of(route) } by {
-    set_has_one(choice, route)
-  }
-}
-
-proof fn set_has_one(choice: [Route], route: Route) {
-  require is_set(choice)
-  claim choice.count_of(route) == Int(choice.has(route))
+  prove every route in choice + picked { choice.count_of(route) == picked.count_of(route) }
 }
 
 pub proof fn unbeaten_is_safe_for_least(

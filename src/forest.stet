@@ -134,7 +134,6 @@ pub fn Forest.swap_in(edit self, link: Link, ends: Ends, replaced: Link) {
   piece = copy @piece_of[ends.from]
   for village in piece {
     decreases _rest.present_bits()
-    invariant every other: Village { piece.has(other) or not _rest.has(other) }
     invariant every other: Village {
       every step: Link {
         @to_root[other].has(step)

@@ -116,6 +116,8 @@ fn shortlist_of(network: Network, by_rank: [Route]) -> Shortlist {
     // Each list does as much as all the routes so far, and needs every one that it has.
     invariant tracks(one_tree, network, by_rank[..done], joining)
       and tracks(two_trees, network, by_rank[..done], helpful)
+
+    // Each route that helps the two trees goes on just one of the shortlist's lists.
     invariant is_permutation(joining + reinforcing, helpful)
       and is_drawn_from(reinforcing, by_rank[..done])
 

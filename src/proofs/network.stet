@@ -268,8 +268,6 @@ pub proof fn Network.has_a_group(self, groups: [Villages], village: Village) {
   claim groups.count(group => group.has(village)) == 1
 
   prove is_in_just_one(groups, village)
-
-  count_range(groups, group => group.has(village))
 }
 
 pub proof fn Network.groups_are_apart(self, groups: [Villages]) {

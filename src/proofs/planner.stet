@@ -214,10 +214,12 @@ proof fn rival_is_bounded(
     <= count_below(kept, rank) + count_from(rival, rank)
 
   cheaper = cheaper_than(routes, rank)
+
+  // All the cheaper routes together do only as much as the kept ones among them.
   prove short_by(network, cheaper, trees) == short_by(network, [], trees) - count_below(kept, rank)
-  filter_is(routes, route => route.rank() < rank)
+
+  // Each of the rival's other routes makes up for at most one more link.
   choices.each_route_helps_once(network, rival, cheaper, trees)
-  prove rival.count(route => not cheaper.has(route)) <= count_from(rival, rank)
 }
 
 proof fn rival_is_no_better_than_all(
@@ -310,15 +312,6 @@ spec fn Shortlist.spends(self, limit: Int, joins: Int, reinforcements: Int) -> B
     and is_most_affordable(@reinforcing, reinforcements, limit - price(@joining[..joins]))
 }
 
-proof fn price_of_one_more(kept: [Route], count: Int) {
-  require 0 <= count <= kept.size
-  claim 0 <= price(kept[..count]) <= price(kept)
-  claim if count < kept.size {
-    price(kept[..count + 1]) == price(kept[..count]) + kept[count].cost
-      and price(kept[..count + 1]) <= price(kept)
-  }
-}
-
 proof fn reinforcements_are_cheaper(
   shortlist: Shortlist,
   limit: Int,
@@ -328,8 +321,6 @@ proof fn reinforcements_are_cheaper(
   require shortlist.spends(limit, joins, reinforcements)
   claim reinforcements == 0
     or rest_is_from(shortlist.joining, joins, shortlist.reinforcing[reinforcements - 1].rank())
-
-  if reinforcements > 0 { price_of_one_more(shortlist.reinforcing, reinforcements - 1) }
 }
 
 // To leave fewer pieces, a rival has to outweigh one more join than the budget pays for.
@@ -371,7 +362,6 @@ proof fn less_short_costs_more(
     and price(rival) > limit
 
   rival_is_no_better_than_all(network, 2, routes, shortlist.joining + shortlist.reinforcing, rival)
-  price_of_one_more(shortlist.reinforcing, reinforcements)
   if reinforcements < shortlist.reinforcing.size
       and rest_is_from(shortlist.joining, joins, shortlist.reinforcing[reinforcements].rank()) {
     rival_outweighs_picks(shortlist, network, routes, rival, joins, reinforcements + 1)
@@ -511,10 +501,8 @@ proof fn weigh_up_safety(
   claim if full_cost <= limit { price(chosen) == full_cost }
   claim if shortlist.shortfall == 0 { is_least_for_safety(network, routes, full_cost) }
 
-  helpful = shortlist.joining + shortlist.reinforcing
   picks = shortlist.picks(joins, reinforcements)
   choices.order_is_ignored(network, by_rank, routes)
-  unfold is_greedy(network, 2, by_rank, helpful)
   choices.order_is_ignored(network, chosen, picks)
   choices.each_route_helps_once(network, picks, [], 2)
   enough_buys_all(shortlist, limit, joins, reinforcements)
