@@ -26,8 +26,7 @@
   was typed are one village, which is shown as it was first written. A space or an accent that's left
   out makes another name, so `UpperMill` isn't `Upper Mill`, and `ΑΘΗΝΑ` isn't `Αθήνα`. Turkish İ and ı
   don't match i and I.
-- A name can't contain # or a control character. A tab counts as a space around a name, and anywhere
-  in a move.
+- A name can't contain # or a control character. A tab counts as a space anywhere in a move.
 - Lines end in LF or CR LF. A line that has another kind of break inside it, such as a lone CR, is
   refused, even if it's a comment.
 - Invisible characters, such as a zero-width space, a soft hyphen or a byte-order mark, make no
@@ -45,18 +44,14 @@
 - Below `done`, the reason is always "only comments can follow done". That goes for a second `done`,
   and for a comment that would be refused anywhere, because it isn't UTF-8 or has a break inside it.
 - A map that starts in pieces is a win for the cutter, with no moves.
-- When the cutter wins, every village outside the largest piece is called cut off, in the map's order.
-  On a tie, the largest is the one whose first village comes latest.
-- A move that's refused costs no turn, and there's no undo. The end of the input counts as `quit`.
+- The villages that are cut off are named in the map's order. If pieces tie for the largest, the one
+  whose first village comes latest isn't cut off.
+- There's no undo. The end of the input counts as `quit`.
 - Naming two villages that have several links plays the lowest one that's still open.
-- The computer is repeatable, and doesn't resign: in a lost game it secures the spare if there is one,
-  and otherwise plays at the weakest spot. It always takes a win in one move, but doesn't otherwise
-  look for the shortest.
-- The lesson after a lost game takes no account of spares, so it can name another winning move than
-  `hint` did.
-- Suggestions know nothing of distance or cost. Each prefers villages that aren't yet linked to each
-  other, and then those with the fewest links. New links can only help the securer, so a map that the
-  securer already wins gets none.
+- The computer is repeatable, and doesn't resign: in a lost game with no spare, it plays at the weakest
+  spot. Unless it can win in one move, it doesn't look for the shortest win.
+- Each suggestion prefers villages that aren't yet linked to each other, and then those with the fewest
+  links. New links can only help the securer, so a map that the securer already wins gets none.
 - A route's cost, and a budget, are just the digits 0 to 9. Leading zeros count toward the nine or the
   twelve. Any kind of space can be around a cost, but an invisible character there is refused.
 - A route's line with several mistakes gets one reason. Its cost is looked at first, then how its

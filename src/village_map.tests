@@ -23,6 +23,10 @@ test "a village is the same however its name is typed, and a repeated link count
   expect map.find("beja") == 1 and map.find("Evora") is none
 }
 
+test "a space or an accent that's left out makes another village" {
+  expect enter("Upper Mill - UpperMill - Αθήνα - ΑΘΗΝΑ").names.size == 4
+}
+
 test "an invisible character doesn't make a second village" {
   pasted = each("Ash\u{200b}", "A\u{ad}sh", "\u{2060} Ash")
   expect links_in(enter("Ash - Birch\n{pasted} - Birch")) == ["Ash/Birch", "Ash/Birch"]

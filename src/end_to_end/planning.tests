@@ -132,6 +132,15 @@ test "joining a cut-off village matters more than two reinforcements" with scena
   })
 }
 
+test "a plan that isn't safe can leave a link whose loss alone splits the map" with scenarios {
+  with_program(() => {
+    routes = "Ash - Birch: 1\nAsh - Cedar: 5\n"
+    expect run_plan("Ash - Birch - Cedar\n", routes, "--budget 5").stdout.starts_with(
+      "Build 1 route, at a cost of 1.\n\n  Ash - Birch: 1\n\nA budget of 6 would make the map safe."
+    )
+  })
+}
+
 test "of two free routes that would do the same, the earlier is planned" with scenarios {
   with_program(() => {
     routes = "Ash - Birch: 70\nBirch - Cedar: 0\nAsh - Cedar: 0\n\ndone\n# Tor is still to survey\n"
